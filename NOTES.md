@@ -1,0 +1,21 @@
+# Notes
+
+## Open questions
+- **Do spare trucks wear out while they wait?** SPEC.md doesn't say, so the planner does. With as
+  many bays on the road as trucks are promised, spares stand by and don't wear. With unlimited bays,
+  every truck on the road is driven.
+- **What is availability?** It's taken to be the long-run share of time in which at least the
+  promised number of trucks is on the road, and not the average share of trucks that work.
+- **Can the road be the bottleneck?** No. Its bays are meant to be full, so the bottleneck is the
+  busiest of the other stations.
+- **Can listed options be combined?** No. They're alternatives, and a planner who wants both trucks
+  and bays lists that as one more option.
+
+## Rules that must always hold
+1. The expected numbers of trucks at all stations add up to exactly my fleet, also as printed.
+2. If the shares leaving a station don't total exactly one, my plan is refused.
+3. An expansion that's recommended to me meets my availability target.
+4. No cheaper option that I listed meets the target, and I'm told that none does only if none does.
+5. The chance of falling short counts every distribution of my fleet at its true weight, and
+   rounding never makes it look smaller or changes a verdict.
+6. The bottleneck that I'm shown is the station off the road whose bays are busiest.
