@@ -60,7 +60,9 @@ pub fn Ratio.reduced(self) -> Ratio {
   Ratio { numerator: quotient(@numerator, common), denominator: quotient(@denominator, common) }
 }
 
-fn quotient(dividend: Nat, divisor: Nat) -> Nat {
+pub fn quotient(dividend: Nat, divisor: Nat) -> Nat {
+  require not divisor.is_zero()
+
   division = dividend.div_rem(divisor) else panic("the divisor isn't zero")
   division.quotient
 }
