@@ -54,6 +54,14 @@ pub fn Ratio.div(self, other: Ratio) -> Ratio {
   @mul(Ratio { numerator: other.denominator, denominator: other.numerator })
 }
 
+// One minus this.
+pub fn Ratio.complement(self) -> Ratio {
+  require @numerator.compare(@denominator) <= 0
+
+  rest = @denominator.checked_sub(@numerator) else panic("it's at most one")
+  Ratio { numerator: rest, denominator: @denominator }
+}
+
 // The same value in lowest terms.
 pub fn Ratio.reduced(self) -> Ratio {
   common = @numerator.gcd(@denominator)

@@ -1,0 +1,84 @@
+import ./markov { Draft, Few, Place }
+import ./routing { Routing }
+
+fn plan_of(places: [Place], fleet: Count, promise: Count) -> Plan {
+  Plan {
+    fleet,
+    promise,
+    target: Ratio(1, 2),
+    stations: places.map(place => Station {
+      name: "any",
+      bays: if place.bays is some(bays) { :limited(bays) } else { :unlimited },
+      minutes: Ratio(place.minutes),
+    }),
+    routing: Routing(
+      places.map(place => place.parts.map(parts => Ratio(parts, place.parts.sum())))
+    ),
+  }
+}
+
+fn is_near(exact: Ratio, modeled: F64) -> Bool {
+  value = exact.numerator.to_integer().divide_to_float(exact.denominator.to_integer())
+    else panic("it's small")
+  (value - modeled).abs() < 1e-9
+}
+
+type StationCount = Int where 1 <= it <= 4
+
+test "matches the Markov chain" (
+  drafts: [Draft; 4],
+  count: StationCount,
+  fleet: Few,
+  promise: Few,
+) {
+  places = markov.places_from(drafts[..count])
+  states = markov.long_run(places, fleet)
+  plan = plan_of(places, fleet, promise)
+  expect is_near(
+    availability(plan),
+    markov.average(states, trucks => if trucks[0] >= promise { 1 } else { 0 }),
+  )
+
+  found = solve(plan)
+  for at, place in places {
+    expected = Ratio { numerator: found.trucks.parts[at], denominator: found.trucks.whole }
+    expect is_near(expected, markov.average(states, trucks => trucks[at]))
+
+    busy = markov.average(states, trucks => place.busy_bays(trucks[at]))
+    if place.bays is some(bays) {
+      expect found.utilization[at] is some(share) and is_near(share, busy / F64(bays))
+    } else {
+      expect found.utilization[at] is none
+    }
+  }
+}
+
+// With one truck working, one spare and one bay that's ten times as quick, the chances of 0, 1 and
+// 2 trucks in the workshop are as 100 to 10 to 1.
+test "the machine repair problem, by hand" {
+  places = [
+    Place { bays: 1, minutes: 10, parts: [0, 1] },
+    Place { bays: 1, minutes: 1, parts: [1, 0] },
+  ]
+  expect availability(plan_of(places, fleet: 2, promise: 1)).equals(Ratio(110, 111))
+}
+
+// The stations form a ring, and each pair is its bays and minutes.
+fn bottlenecks(ring: [(Int?, Int)]) -> List<Int> {
+  places = List.filled_by(ring.size, at => Place {
+    bays: ring[at].0,
+    minutes: ring[at].1,
+    parts: List.filled_by(ring.size, to => if to == (at + 1) % ring.size { 1 } else { 0 }),
+  })
+
+  found = solve(plan_of(places, fleet: 4, promise: 1))
+  List.filled_by(ring.size, at => at).filter(at => found.is_bottleneck(at))
+}
+
+test "the bottleneck has the most work for each bay, off the road" {
+  expect bottlenecks([(1, 100), (3, 9), (1, 4)]) == [2]
+  expect bottlenecks([(1, 100), (2, 8), (1, 4)]) == [1, 2]
+  expect bottlenecks([(1, 100), (none, 50), (1, 4)]) == [2]
+  expect bottlenecks([(1, 100), (100, 50), (1, 4)]) == [2]
+  expect bottlenecks([(1, 100), (none, 50)]) == []
+}
