@@ -18,6 +18,8 @@ pub fn Ratio.new(numerator: Size, denominator: Size = 1) -> Ratio {
   Ratio { numerator: nat(numerator), denominator: nat(denominator) }
 }
 
+pub fn Ratio.whole(take n: Nat) -> Ratio { Ratio { numerator: n, denominator: nat(1) } }
+
 pub fn Ratio.is_zero(self) -> Bool { @numerator.is_zero() }
 
 pub spec fn is_less(a: Ratio, b: Ratio) -> Bool {

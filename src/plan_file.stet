@@ -1,0 +1,164 @@
+// Reads a plan from text. README.md describes the format.
+import ./convolution { Count }
+import ./numbers
+import ./plan { Bays, Plan, Station }
+import ./ratio { Ratio }
+import ./routing { Routing }
+
+// Why a plan can't be used. There's no line if something is missing.
+pub data Refusal { line: Size?, message: Text }
+
+table Keyword | form: Str {
+  fleet       | "fleet TRUCKS"
+  promise     | "promise TRUCKS on STATION"
+  target      | "target SHARE"
+  station     | "station NAME bays COUNT time DURATION"
+  route       | "route FROM -> TO SHARE"
+}
+
+table TimeUnit | minutes: Size {
+  min          | 1
+  h            | 60
+  d            | 1440
+}
+
+data Line { number: Size, keyword: Keyword, values: List<Text> }
+
+fn Line.refusal(self, take message: Text) -> Refusal { Refusal { line: @number, message } }
+
+fn Line.malformed(self) -> Refusal { @refusal("expected `{@keyword.form}`") }
+
+// The lines may come in any order.
+pub fn parse(text: Str) -> Plan {
+  lines = split_lines(text)
+
+  fleet_line = only_line(lines, :fleet)
+  [trucks] = fleet_line.values else fail fleet_line.malformed()
+  fleet = fleet_line.count(trucks)
+
+  target_line = only_line(lines, :target)
+  [share] = target_line.values else fail target_line.malformed()
+  target = target_line.share(share)
+
+  promise_line = only_line(lines, :promise)
+  [promised, "on", road] = promise_line.values else fail promise_line.malformed()
+  promise = promise_line.count(promised)
+
+  var stations = read_stations(lines)
+  road_station = stations.remove(promise_line.position(stations, road))
+  if road_station.bays is :limited(bays) and bays < promise {
+    fail promise_line.refusal(
+      "{road} has {bays.with_noun("bay", "bays")}, so {promise} trucks can never work there"
+    )
+  }
+
+  stations.insert(0, road_station)
+  Plan { fleet, promise, target, routing: read_routing(lines, stations), stations }
+}
+
+fn split_lines(text: Str) -> List<Line> {
+  var lines = List<Line>()
+  for index, line in text.trim_prefix("\u{feff}").lines() {
+    words = line.cut('#').0.words().map(word => "{word}")
+    first = words.first() else continue
+    keyword = Keyword.from_name(first) else {
+      known = Keyword.all.map(each => each.name).join(", ")
+      fail Refusal { line: index + 1, message: "`{first}` isn't one of {known}" }
+    }
+
+    lines.push(Line { number: index + 1, keyword, values: words[1..] })
+  }
+
+  lines
+}
+
+fn only_line(lines: [Line], keyword: Keyword) -> Line {
+  match lines.filter(line => line.keyword == keyword) {
+    [] => fail Refusal { line: none, message: "the plan needs a line `{keyword.form}`" }
+    [line] => line
+    [first, second, ..] =>
+      fail second.refusal("the {keyword.name} was already given on line {first.number}")
+  }
+}
+
+fn read_stations(lines: [Line]) -> List<Station> {
+  var stations = List<Station>()
+  for line in lines.filter(line => line.keyword == :station) {
+    [name, "bays", bays, "time", time] = line.values else fail line.malformed()
+    if name.char_list().any(c => c.is_unsafe_to_print()) {
+      fail line.refusal("a name can't have control characters")
+    }
+
+    if stations.any(station => station.name == name) {
+      fail line.refusal("there's already a station named {name}")
+    }
+
+    stations.push(Station { name, bays: line.bays(bays), minutes: line.minutes(time) })
+  }
+
+  stations
+}
+
+fn read_routing(lines: [Line], stations: [Station]) -> Routing {
+  var shares = List.filled(stations.size, List.filled(stations.size, Ratio(0)))
+  var listed = Set<(Size, Size)>()
+  for line in lines.filter(line => line.keyword == :route) {
+    [from_name, "->", to_name, share] = line.values else fail line.malformed()
+    from = line.position(stations, from_name)
+    to = line.position(stations, to_name)
+    if listed.has((from, to)) {
+      fail line.refusal("there's already a route from {from_name} to {to_name}")
+    }
+
+    listed.add((from, to))
+    shares[from][to] = line.share(share)
+  }
+
+  Routing(shares) catch fault {
+    message = match fault {
+      :bad_total(at, total) =>
+        "the shares leaving {stations[at].name} total {numbers.share_text(total)}, not 100%"
+      :no_way(from, to) =>
+        "no route leads from {stations[from].name} to {stations[to].name}, even indirectly"
+    }
+
+    fail Refusal { line: none, message }
+  }
+}
+
+fn Line.position(self, stations: [Station], name: Str) -> Size {
+  stations.find_where(station => station.name == name)
+    else fail @refusal("no station is named {name}")
+}
+
+// Counts fit in 32 bits so that their sums can't overflow. No computer could weigh a larger fleet.
+fn Line.count(self, word: Str) -> Count {
+  if word.to_int() is some(count) and 1 <= count <= u32.max_value() { return count }
+  fail @refusal("`{word}` isn't a whole number from 1 to {u32.max_value()}")
+}
+
+fn Line.bays(self, word: Str) -> Bays {
+  if word == "unlimited" { :unlimited } else { :limited(@count(word)) }
+}
+
+fn Line.share(self, word: Str) -> Ratio {
+  share = if word.strip_suffix("%") is some(digits) {
+    ratio.parse(digits).map(percent => percent.div(Ratio(100)))
+  } else {
+    ratio.parse(word)
+  }
+
+  if share is some(valid) and not Ratio(1).is_below(valid) { return valid }
+  fail @refusal("`{word}` isn't a share from 0 to 1, such as 25%, 0.25 or 1/4")
+}
+
+fn Line.minutes(self, word: Str) -> Ratio {
+  for unit in TimeUnit.all {
+    digits = word.strip_suffix(unit.name) else continue
+    if ratio.parse(digits) is some(amount) and not amount.is_zero() {
+      return amount.mul(Ratio(unit.minutes))
+    }
+  }
+
+  fail @refusal("`{word}` isn't a time above zero, such as 45min, 1.5h or 30d")
+}

@@ -1,0 +1,76 @@
+const sample = """
+  fleet 5
+  promise 3 on road  # Comments are ignored.
+  target 99.5%
+  station shop bays 2 time 1.5h
+  station road bays unlimited time 2d
+  route road -> shop 1
+  route shop -> shop 1/3
+  route shop -> road 2/3
+  """
+
+test "reads a plan, and puts the road first" {
+  plan = parse(each(sample, "\u{feff}{sample.replace("\n", "\r\n\r\n")}"))
+  expect plan.fleet == 5 and plan.promise == 3 and plan.target.equals(Ratio(199, 200))
+  expect plan.stations.map(station => station.name) == ["road", "shop"]
+  expect plan.stations[0].bays == :unlimited and plan.stations[1].bays == :limited(2)
+  expect plan.stations[0].minutes.equals(Ratio(2880)) and plan.stations[1].minutes.equals(Ratio(90))
+  expect plan.routing.shares[0][1].equals(Ratio(1))
+    and plan.routing.shares[1][0].equals(Ratio(2, 3))
+}
+
+// Why the sample is refused after one edit.
+fn refusal(before: Str, after: Str) -> Text {
+  _ = parse(sample.replace(before, after)) catch e {
+    return if e.line is some(line) { "{line}: {e.message}" } else { e.message }
+  }
+
+  "accepted"
+}
+
+test "refuses routes that lose, make up or strand trucks" {
+  expect refusal("1/3", "25%") == "the shares leaving shop total 11/12, not 100%"
+  expect refusal("shop 1\n", "shop 0.999\n") == "the shares leaving road total 99.9%, not 100%"
+  expect refusal("2/3", "7/6") == "8: `7/6` isn't a share from 0 to 1, such as 25%, 0.25 or 1/4"
+  expect refusal("1/3", "5/6") == "the shares leaving shop total 150%, not 100%"
+  expect refusal("route road -> shop 1", "") == "the shares leaving road total 0%, not 100%"
+  expect refusal("road -> shop", "road -> road")
+    == "no route leads from road to shop, even indirectly"
+  expect refusal("shop -> shop", "shop -> road") == "8: there's already a route from shop to road"
+  expect refusal("shop -> shop", "shop -> wash") == "7: no station is named wash"
+}
+
+test "refuses lines that are missing, repeated or malformed" {
+  expect refusal("fleet 5", "") == "the plan needs a line `fleet TRUCKS`"
+  expect refusal("fleet 5", "fleet 5\nfleet 6") == "2: the fleet was already given on line 1"
+  expect refusal("fleet", "feet") == "1: `feet` isn't one of fleet, promise, target, station, route"
+  expect refusal("3 on road", "3") == "2: expected `promise TRUCKS on STATION`"
+  expect refusal("3 on road", "3 on street") == "2: no station is named street"
+  expect refusal("station road", "station shop") == "5: there's already a station named shop"
+  expect refusal("station shop", "station sh\u{1b}op") == "4: a name can't have control characters"
+  expect refusal("unlimited", "2") == "2: road has 2 bays, so 3 trucks can never work there"
+}
+
+test "refuses a count that's out of range" {
+  count = each("0", "-1", "2.5", "4294967296", "99999999999999999999")
+  expect refusal("fleet 5", "fleet {count}")
+    == "1: `{count}` isn't a whole number from 1 to 4294967295"
+  expect refusal("bays 2", "bays {count}")
+    == "4: `{count}` isn't a whole number from 1 to 4294967295"
+}
+
+test "refuses a time that's zero or has no unit" {
+  time = each("0h", "-1h", "90", "h", "2m")
+  expect refusal("1.5h", time) == "4: `{time}` isn't a time above zero, such as 45min, 1.5h or 30d"
+}
+
+test "refuses a target above one" {
+  target = each("95", "100.1%")
+  expect refusal("99.5%", target)
+    == "3: `{target}` isn't a share from 0 to 1, such as 25%, 0.25 or 1/4"
+}
+
+test "a damaged plan is read or refused, and never panics" (position: u16, replacement: Text) {
+  at = Int(position) % sample.size
+  _ = parse("{sample[..at]}{replacement}{sample[at + 1..]}") catch _ { return }
+}
