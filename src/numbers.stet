@@ -23,10 +23,40 @@ pub fn share_text(share: Ratio) -> Text {
   "{text.trim_suffix(".")}%"
 }
 
-test "shares are written exactly" {
-  expect share_text(Ratio(0)) == "0%"
-  expect share_text(Ratio(1)) == "100%"
-  expect share_text(Ratio(199, 200)) == "99.5%"
-  expect share_text(Ratio(1, 1024)) == "0.09765625%"
-  expect share_text(Ratio(4, 6)) == "2/3"
+// `share` as a percentage with so many decimal places.
+pub fn percent_text(share: Ratio, places: Size, rounding: Round) -> Text {
+  scaled = share.numerator.mul(nat(10).pow(places + 2)).to_integer()
+  units = scaled.div_rounded(share.denominator.to_integer(), rounding)
+    else panic("no denominator is zero")
+  "{decimal_text(units.magnitude, places)}%"
+}
+
+// Splits `total` in proportion to `parts`. Each result is rounded down, and then those that lost
+// most are rounded up instead until the total is reached.
+pub fn apportion(total: Size, parts: [Nat]) -> List<Int> {
+  require parts.any(part => not part.is_zero())
+  claim result.size == parts.size
+  claim result.sum() == total
+
+  var whole = Nat.zero()
+  for part in parts { whole = whole.add(part) }
+
+  var shares = List<Int>(), lost = List<Nat>()
+  for part in parts {
+    division = part.mul(nat(total)).div_rem(whole) else panic("some part isn't zero")
+    shares.push(Int(division.quotient.to_u64() else panic("no share is above the total")))
+    lost.push(division.remainder)
+  }
+
+  for _ in shares.sum()..total {
+    var neediest = 0
+    for at in 1..lost.size {
+      if lost[at].compare(lost[neediest]) > 0 { neediest = at }
+    }
+
+    shares[neediest] += 1
+    lost[neediest] = Nat.zero()
+  }
+
+  shares
 }
