@@ -8,6 +8,11 @@ pub type Bays = limited(Count) | unlimited
 // `minutes` is the average service time.
 pub data Station { name: Text, bays: Bays, minutes: Ratio } where not minutes.is_zero()
 
+pub type Money = Decimal(2)
+
+// One of the listed expansions. `bays` has the extra bays for each of the plan's stations.
+pub data Option { cost: Money, trucks: Size, bays: List<Size> }
+
 // The first station is the road, where `promise` trucks should be for at least the `target` share
 // of the time.
 pub data Plan {
@@ -16,4 +21,23 @@ pub data Plan {
   target: Ratio,
   stations: List<Station>,
   routing: Routing,
+  options: List<Option> = [],
 } where stations.size > 0, routing.shares.size == stations.size
+
+// The plan as it would be after buying `option`.
+pub fn Plan.expanded(self, option: Option) -> Plan {
+  require option.bays.size == @stations.size
+
+  var stations = copy @stations
+  for at, extra in option.bays {
+    if stations[at].bays is :limited(bays) { stations[at].bays = :limited(bays + extra) }
+  }
+
+  Plan {
+    fleet: @fleet + option.trucks,
+    promise: @promise,
+    target: @target,
+    stations,
+    routing: @routing,
+  }
+}

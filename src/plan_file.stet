@@ -1,7 +1,7 @@
 // Reads a plan from text. README.md describes the format.
 import ./convolution { Count }
 import ./numbers
-import ./plan { Bays, Plan, Station }
+import ./plan { Bays, Money, Option, Plan, Station }
 import ./ratio { Ratio }
 import ./routing { Routing }
 
@@ -14,6 +14,7 @@ table Keyword | form: Str {
   target      | "target SHARE"
   station     | "station NAME bays COUNT time DURATION"
   route       | "route FROM -> TO SHARE"
+  option      | "option cost AMOUNT [trucks +COUNT] [STATION +BAYS]..."
 }
 
 table TimeUnit | minutes: Size {
@@ -53,7 +54,9 @@ pub fn parse(text: Str) -> Plan {
   }
 
   stations.insert(0, road_station)
-  Plan { fleet, promise, target, routing: read_routing(lines, stations), stations }
+  routing = read_routing(lines, stations)
+  options = lines.filter(line => line.keyword == :option).map(line => read_option(line, stations))
+  Plan { fleet, promise, target, stations, routing, options }
 }
 
 fn split_lines(text: Str) -> List<Line> {
@@ -87,6 +90,10 @@ fn read_stations(lines: [Line]) -> List<Station> {
     [name, "bays", bays, "time", time] = line.values else fail line.malformed()
     if name.char_list().any(c => c.is_unsafe_to_print()) {
       fail line.refusal("a name can't have control characters")
+    }
+
+    if name == "trucks" {
+      fail line.refusal("a station can't be named trucks, since options use that word")
     }
 
     if stations.any(station => station.name == name) {
@@ -126,6 +133,28 @@ fn read_routing(lines: [Line], stations: [Station]) -> Routing {
   }
 }
 
+fn read_option(line: Line, stations: [Station]) -> Option {
+  ["cost", amount, _, _, ..] = line.values else fail line.malformed()
+  var option = Option { cost: line.cost(amount), trucks: 0, bays: List.filled(stations.size, 0) }
+  var named = Set<Text>()
+  for addition in line.values[2..].chunks(2) {
+    [name, signed] = addition else fail line.malformed()
+    count = line.count(signed.strip_prefix("+") else fail line.malformed())
+    if named.has(name) { fail line.refusal("this option names {name} twice") }
+    named.add(name)
+
+    if name == "trucks" {
+      option.trucks = count
+    } else {
+      at = line.position(stations, name)
+      if stations[at].bays is :unlimited { fail line.refusal("{name} already has unlimited bays") }
+      option.bays[at] = count
+    }
+  }
+
+  option
+}
+
 fn Line.position(self, stations: [Station], name: Str) -> Size {
   stations.find_where(station => station.name == name)
     else fail @refusal("no station is named {name}")
@@ -135,6 +164,11 @@ fn Line.position(self, stations: [Station], name: Str) -> Size {
 fn Line.count(self, word: Str) -> Count {
   if word.to_int() is some(count) and 1 <= count <= u32.max_value() { return count }
   fail @refusal("`{word}` isn't a whole number from 1 to {u32.max_value()}")
+}
+
+fn Line.cost(self, word: Str) -> Money {
+  if Money.read(word) is some(cost) and cost >= 0 { return cost }
+  fail @refusal("`{word}` isn't a cost, such as 60000 or 1250.50")
 }
 
 fn Line.bays(self, word: Str) -> Bays {

@@ -7,6 +7,7 @@ const sample = """
   route road -> shop 1
   route shop -> shop 1/3
   route shop -> road 2/3
+  option cost 1250.50 shop +1 trucks +2
   """
 
 test "reads a plan, and puts the road first" {
@@ -43,7 +44,8 @@ test "refuses routes that lose, make up or strand trucks" {
 test "refuses lines that are missing, repeated or malformed" {
   expect refusal("fleet 5", "") == "the plan needs a line `fleet TRUCKS`"
   expect refusal("fleet 5", "fleet 5\nfleet 6") == "2: the fleet was already given on line 1"
-  expect refusal("fleet", "feet") == "1: `feet` isn't one of fleet, promise, target, station, route"
+  expect refusal("fleet", "feet")
+    == "1: `feet` isn't one of fleet, promise, target, station, route, option"
   expect refusal("3 on road", "3") == "2: expected `promise TRUCKS on STATION`"
   expect refusal("3 on road", "3 on street") == "2: no station is named street"
   expect refusal("station road", "station shop") == "5: there's already a station named shop"
@@ -68,6 +70,26 @@ test "refuses a target above one" {
   target = each("95", "100.1%")
   expect refusal("99.5%", target)
     == "3: `{target}` isn't a share from 0 to 1, such as 25%, 0.25 or 1/4"
+}
+
+test "reads an option, and expands the plan by it" {
+  plan = parse(sample)
+  expect plan.options == [Option { cost: 1250.50, trucks: 2, bays: [0, 1] }]
+  expanded = plan.expanded(plan.options[0])
+  expect expanded.fleet == 7 and expanded.promise == 3
+  expect expanded.stations.map(station => station.bays) == [:unlimited, :limited(3)]
+}
+
+test "refuses an option that makes no sense" {
+  cost = each("-1", "0.001", "1,000", "free", "99999999999999999999")
+  expect refusal("1250.50", cost) == "9: `{cost}` isn't a cost, such as 60000 or 1250.50"
+  expect refusal("shop +1 trucks +2", each("", "shop", "shop 1", "shop -1", "shop +1 trucks"))
+    == "9: expected `option cost AMOUNT [trucks +COUNT] [STATION +BAYS]...`"
+  expect refusal("trucks +2", "shop +2") == "9: this option names shop twice"
+  expect refusal("shop +1", "road +1") == "9: road already has unlimited bays"
+  expect refusal("shop +1", "wash +1") == "9: no station is named wash"
+  expect refusal("station shop", "station trucks")
+    == "4: a station can't be named trucks, since options use that word"
 }
 
 test "a damaged plan is read or refused, and never panics" (position: u16, replacement: Text) {
