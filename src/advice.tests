@@ -1,0 +1,45 @@
+import ./plan_file
+
+// One truck is there 10/11 of the time. A spare makes that 110/111, a spare and a bay 220/221, and
+// two spares 1110/1111. A bay alone changes nothing.
+fn verdict(target: Str, options: [Str]) -> Verdict {
+  text = """
+    fleet 1
+    promise 1 on road
+    target {target}
+    station road bays 1 time 10d
+    station shop bays 1 time 1d
+    route road -> shop 1
+    route shop -> road 1
+    {options.map(option => "option cost {option}").join("\n")}
+    """
+
+  advise(plan_file.parse(text)).verdict
+}
+
+test "a stricter target takes a dearer option, however they're listed" {
+  options = ["200 trucks +2", "10 shop +1", "110 trucks +1 shop +1", "100 trucks +1"]
+  expect verdict("10/11", options) == :already_met
+  expect verdict("91%", options) == :buy(3)
+  expect verdict("110/111", options) == :buy(3)
+  expect verdict("99.1%", options) == :buy(2)
+  expect verdict("220/221", options) == :buy(2)
+  expect verdict("99.6%", options) == :buy(0)
+  expect verdict("1110/1111", options) == :buy(0)
+  expect verdict("99.91%", options) == :out_of_reach
+  expect verdict("100%", options) == :out_of_reach
+}
+
+test "equal costs go to the most availability, and then to the first" {
+  expect verdict("99%", ["5 trucks +1", "5 trucks +2", "5 trucks +2", "5 trucks +1"]) == :buy(1)
+  expect verdict("99%", ["5 trucks +2", "4.99 trucks +1"]) == :buy(1)
+}
+
+test "options are never combined, and there may be none" {
+  expect verdict("99.5%", ["1 trucks +1", "1 shop +1"]) == :out_of_reach
+  expect verdict("99%", []) == :out_of_reach
+}
+
+test "a free option isn't recommended if nothing is needed" {
+  expect verdict("90%", ["0 trucks +1"]) == :already_met
+}
