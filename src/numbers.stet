@@ -39,16 +39,27 @@ pub fn apportion(total: Size, parts: [Nat]) -> List<Int> {
   claim result.sum() == total
 
   var whole = Nat.zero()
-  for part in parts { whole = whole.add(part) }
+  for at, part in parts {
+    invariant whole.value() == parts[..at].sum(each => each.value())
+
+    whole = whole.add(part)
+  }
 
   var shares = List<Int>(), lost = List<Nat>()
-  for part in parts {
+  for at, part in parts {
+    invariant shares.size == at and lost.size == at
+    invariant shares.sum() * whole.value() <= total * parts[..at].sum(each => each.value())
+
     division = part.mul(nat(total)).div_rem(whole) else panic("some part isn't zero")
     shares.push(Int(division.quotient.to_u64() else panic("no share is above the total")))
     lost.push(division.remainder)
   }
 
-  for _ in shares.sum()..total {
+  prove whole.value() > 0
+  prove shares.sum() <= total
+  for given in shares.sum()..total {
+    invariant shares.sum() == given
+
     var neediest = 0
     for at in 1..lost.size {
       if lost[at].compare(lost[neediest]) > 0 { neediest = at }
