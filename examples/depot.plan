@@ -14,3 +14,10 @@ route inspection -> wash       60%
 route workshop   -> inspection 10%
 route workshop   -> wash       90%
 route wash       -> road       100%
+
+option cost 170000 trucks +2
+option cost 425000 trucks +5
+option cost 120000 workshop +1
+option cost 205000 trucks +1 workshop +1
+option cost 290000 trucks +2 workshop +1
+option cost 325000 trucks +1 workshop +2

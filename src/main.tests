@@ -25,6 +25,8 @@ const one_spare_report = """
 
   Bottleneck: shop
 
+  No listed option meets the target
+
   """
 
 fn with_tool(scene: fn()) {
@@ -42,6 +44,34 @@ test "reports on a plan from a file or from standard input" with scenarios {
     expect run_command("plan") == CommandResult { stdout: one_spare_report }
     expect run_command(each("", "-"), input: one_spare)
       == CommandResult { stdout: one_spare_report }
+  })
+}
+
+test "prices the options, cheapest first, and recommends one" with scenarios {
+  options = """
+    option cost 200000 trucks +2
+    option cost 1250.5 shop +1
+    option cost 90000 trucks +1 shop +2
+    option cost 80000 trucks +1 road +1
+    """
+
+  expected = """
+    Option                                Cost  Falls short  Availability  Target
+    1 bay at shop                     1,250.50      0.4525%      99.5475%  missed
+    1 spare truck + 1 bay at road    80,000.00      0.3216%      99.6784%  missed
+    1 spare truck + 2 bays at shop   90,000.00      0.0151%      99.9849%  met
+    2 spare trucks                  200,000.00      0.0091%      99.9909%  met
+
+    Recommended: 1 spare truck + 2 bays at shop, for 90,000.00
+
+    """
+
+  with_tool(() => {
+    report = run_command("", input: one_spare + options).stdout
+    expect report.cut_text("Bottleneck: shop\n\n").1 == expected
+    expect_lines(one_spare.replace("99.9%", "99%") + options, [
+      "Recommended: nothing, since the fleet already meets the target",
+    ])
   })
 }
 

@@ -1,16 +1,19 @@
 // The report that the planner reads.
 import unicode
+import ./advice { Advice }
 import ./circulation { Circulation }
 import ./numbers
-import ./plan { Plan }
+import ./plan { Option, Plan }
 import ./ratio { Ratio, nat }
 
 pub fn write(plan: Plan) -> Text {
   found = circulation.solve(plan)
+  advised = advice.advise(plan)
   [
-    promise_section(plan, circulation.availability(plan)),
+    promise_section(plan, advised.current),
     station_table(plan, found),
     bottleneck_line(plan, found),
+    "{option_table(plan, advised)}{recommendation(plan, advised)}\n",
   ].join("\n")
 }
 
@@ -58,5 +61,52 @@ fn bottleneck_line(plan: Plan, found: Circulation) -> Text {
     [] => "Bottleneck: none, since no station off the road has limited bays\n"
     [name] => "Bottleneck: {name}\n"
     else => "Bottleneck: {names.join(", ")} (tied)\n"
+  }
+}
+
+fn option_text(plan: Plan, option: Option) -> Text {
+  var additions = List<Text>()
+  if option.trucks > 0 {
+    additions.push(option.trucks.with_noun("spare truck", "spare trucks"))
+  }
+
+  for at, extra in option.bays {
+    if extra > 0 {
+      additions.push("{extra.with_noun("bay", "bays")} at {plan.stations[at].name}")
+    }
+  }
+
+  additions.join(" + ")
+}
+
+// The options from the cheapest to the dearest, and then a blank line.
+fn option_table(plan: Plan, advised: Advice) -> Text {
+  if plan.options.is_empty() { return "" }
+
+  var rows: List<List<Text>> = [["Option", "Cost", "Falls short", "Availability", "Target"]]
+  positions = List.filled_by(plan.options.size, at => at)
+  for at in positions.sorted_by(position => plan.options[position].cost) {
+    option = plan.options[at]
+    availability = advised.with_options[at]
+    rows.push([
+      option_text(plan, option),
+      option.cost.text().with_commas(),
+      shortfall_text(availability),
+      availability_text(availability),
+      if availability.is_below(plan.target) { "missed" } else { "met" },
+    ])
+  }
+
+  "{unicode.format_table(rows, [:left, :right, :right, :right, :left])}\n"
+}
+
+fn recommendation(plan: Plan, advised: Advice) -> Text {
+  match advised.verdict {
+    :already_met => "Recommended: nothing, since the fleet already meets the target"
+    :buy(at) => {
+      option = plan.options[at]
+      "Recommended: {option_text(plan, option)}, for {option.cost.text().with_commas()}"
+    }
+    :out_of_reach => "No listed option meets the target"
   }
 }
