@@ -5,6 +5,8 @@
 // time, as a series whose item n covers all the ways to distribute n trucks.
 //
 // Station 0 is the road.
+part proofs/convolution
+
 import big { Nat }
 import ./ratio { Ratio, nat }
 
@@ -39,6 +41,22 @@ pub spec fn weight(station: Station, trucks: Int) -> Int {
   big.power(demand(station), trucks) * product(trucks + 1, station.bays)
 }
 
+// What makes `weight` right: one more truck multiplies it by the station's demand, over the number
+// of bays that are then busy.
+pub proof fn weights_balance(station: Station, trucks: Int) {
+  require trucks >= 0
+  claim weight(station, trucks + 1) * min(trucks + 1, station.bays)
+    == weight(station, trucks) * demand(station)
+
+  weight_while_served(station, trucks)
+  weight_while_served(station, trucks + 1)
+  if trucks < station.bays {
+    prove product(trucks + 1, station.bays) == (trucks + 1) * product(trucks + 2, station.bays)
+    prove big.power(demand(station), trucks + 1)
+      == demand(station) * big.power(demand(station), trucks)
+  }
+}
+
 pub spec fn factor(tally: Tally, position: Int, trucks: Int) -> Int {
   match tally {
     :all => 1
@@ -63,6 +81,8 @@ pub spec fn weighed(stations: [Station], last: Int, fleet: Int, tally: Tally) ->
 // The chance that fewer than `promise` trucks are on the road.
 pub fn shortfall(stations: [Station], fleet: Count, promise: Size) -> Ratio {
   require stations.size > 0
+  claim result.numerator.value() == weighed(stations, stations.size - 1, fleet, :short_of(promise))
+  claim result.denominator.value() == weighed(stations, stations.size - 1, fleet, :all)
 
   Ratio {
     numerator: weigh(stations, fleet, :short_of(promise))[fleet],
@@ -75,9 +95,19 @@ pub data ExpectedTrucks { parts: List<Nat>, whole: Nat } where not whole.is_zero
 
 pub fn expected_trucks(stations: [Station], fleet: Count) -> ExpectedTrucks {
   require stations.size > 0
+  claim result.whole.value() == weighed(stations, stations.size - 1, fleet, :all)
+  claim result.parts.size == stations.size
+  claim every at, part in result.parts {
+    part.value() == weighed(stations, stations.size - 1, fleet, :trucks_at(at))
+  }
 
   var parts = List<Nat>()
   for position in 0..stations.size {
+    invariant parts.size == position
+    invariant every at, part in parts {
+      part.value() == weighed(stations, stations.size - 1, fleet, :trucks_at(at))
+    }
+
     parts.push(weigh(stations, fleet, :trucks_at(position))[fleet])
   }
 
@@ -103,13 +133,24 @@ fn Station.work(self) -> Nat { nat(@bays).mul(@load) }
 // convolution.
 fn weigh(stations: [Station], fleet: Count, tally: Tally) -> List<Nat> {
   require stations.size > 0
+  claim result.size == fleet + 1
+  claim is_series(result, stations, stations.size - 1, tally)
 
   var series = road_series(stations[0], fleet, tally)
   for position in 1..stations.size {
+    invariant series.size == fleet + 1 and is_series(series, stations, position - 1, tally)
+
+    spec before = series
     series = if tally == :trucks_at(position) {
       convolve_counting(series, stations[position])
     } else {
       convolve(series, stations[position])
+    }
+
+    prove every n in 0..series.size {
+      series[n].value() == weighed(stations, position, n, tally)
+    } by {
+      convolution_weighs(before, stations, position, n, tally)
     }
   }
 
@@ -117,15 +158,23 @@ fn weigh(stations: [Station], fleet: Count, tally: Tally) -> List<Nat> {
 }
 
 fn road_series(road: Station, fleet: Count, tally: Tally) -> List<Nat> {
+  claim result.size == fleet + 1
+  claim every n in 0..result.size { result[n].value() == factor(tally, 0, n) * weight(road, n) }
+
   work = road.work()
   var series = List<Nat>(), current = multiply_range(1, road.bays)
   for trucks in 0..fleet + 1 {
+    invariant series.size == trucks and current.value() == weight(road, trucks)
+    invariant every n in 0..trucks { series[n].value() == factor(tally, 0, n) * weight(road, n) }
+
     series.push(match tally {
       :short_of(promise) if trucks >= promise => Nat.zero()
       :trucks_at(0) => current.mul(nat(trucks))
       else => current
     })
 
+    proof weights_balance(road, trucks)
+    proof exact_division(weight(road, trucks + 1), min(trucks + 1, road.bays))
     current = ratio.quotient(current.mul(work), nat(min(trucks + 1, road.bays)))
   }
 
@@ -138,47 +187,104 @@ fn road_series(road: Station, fleet: Count, tally: Tally) -> List<Nat> {
 // truck has a bay are added up by Horner's rule, and those in which some trucks queue are kept as a
 // running total, since each further truck just multiplies them by the load.
 fn convolve(series: [Nat], station: Station) -> List<Nat> {
+  claim result.size == series.size
+  claim every n in 0..result.size { result[n].value() == terms(series, station, n, n + 1) }
+
   work = station.work()
 
   // `served[k]` is the item from k places back, times `work` to the power k.
   var served = List<Nat>(), queued = Nat.zero(), convolved = List<Nat>()
-  for item in series {
+  for n, item in series {
+    invariant convolved.size == n and served.size == min(n, station.bays + 1)
+    invariant every m in 0..n { convolved[m].value() == terms(series, station, m, m + 1) }
+    invariant is_served(served, series, station, n - 1)
+    invariant queued.value()
+      == terms(series, station, n - 1, n) - terms(series, station, n - 1, served.size)
+
     if served.size > station.bays {
+      proof queue_grows(series, station, n - 1, n)
+      prove weight(station, station.bays) == big.power(demand(station), station.bays)
+      prove served[station.bays].value()
+        == terms(series, station, n - 1, station.bays + 1)
+          - terms(series, station, n - 1, station.bays)
       queued = queued.add(served[station.bays]).mul(station.load)
       served.truncate(station.bays)
     }
 
-    for edit term in served { term = term.mul(work) }
+    prove queued.value()
+      == terms(series, station, n, n + 1) - terms(series, station, n, served.size + 1)
+    spec before = served
+    multiply_each(edit served, work)
     served.insert(0, item)
+    proof served_shifts(before, served, series, station, n)
+    proof horner_adds_terms(served, series, station, n, served.size)
     convolved.push(sum_served(served, station.bays).add(queued))
   }
 
   convolved
 }
 
+fn multiply_each(edit numbers: [Nat], multiplier: Nat) {
+  claim every at in 0..numbers.size {
+    numbers[at].value() == (old numbers)[at].value() * multiplier.value()
+  }
+
+  for edit number in numbers { number = number.mul(multiplier) }
+}
+
 // The sum of each `served[k]` times the numbers from k + 1 to `bays`.
 fn sum_served(served: [Nat], bays: Count) -> Nat {
+  claim result.value() == horner(served, served.size) * product(served.size, bays)
+
   var sum = Nat.zero()
-  for trucks, term in served { sum = sum.mul(nat(trucks)).add(term) }
+  for trucks, term in served {
+    invariant sum.value() == horner(served, trucks)
+
+    sum = sum.mul(nat(trucks)).add(term)
+  }
+
   sum.mul(multiply_range(served.size, bays))
 }
 
 // Like `convolve`, but each term is multiplied by its number of trucks at the new station. That's
 // all of its trucks, less those at the earlier stations.
 fn convolve_counting(series: [Nat], station: Station) -> List<Nat> {
+  claim result.size == series.size
+  claim every n in 0..result.size {
+    result[n].value() == counted_terms(series, station, n, n + 1)
+  }
+
   everywhere = times_position(convolve(series, station))
-  elsewhere = convolve(times_position(series), station)
+  counted = times_position(series)
+  elsewhere = convolve(counted, station)
+  prove every n in 0..series.size {
+    everywhere[n].value() - elsewhere[n].value() == counted_terms(series, station, n, n + 1)
+  } by {
+    trucks_split(series, counted, station, n, n + 1)
+  }
+
   List.filled_by(series.size, n => {
     everywhere[n].checked_sub(elsewhere[n]) else panic("no station has more trucks than the fleet")
   })
 }
 
 fn times_position(series: [Nat]) -> List<Nat> {
+  claim result.size == series.size
+  claim every n in 0..series.size { result[n].value() == n * series[n].value() }
+
   List.filled_by(series.size, n => series[n].mul(nat(n)))
 }
 
 fn multiply_range(first: Size, last: Size) -> Nat {
+  require first <= last + 1
+  claim result.value() == product(first, last)
+
   var running = nat(1)
-  for number in reverse first..last + 1 { running = running.mul(nat(number)) }
+  for number in reverse first..last + 1 {
+    invariant running.value() == product(number, last)
+
+    running = running.mul(nat(number))
+  }
+
   running
 }

@@ -72,6 +72,7 @@ pub fn Ratio.reduced(self) -> Ratio {
 
 pub fn quotient(dividend: Nat, divisor: Nat) -> Nat {
   require not divisor.is_zero()
+  claim result.value() == dividend.value() / divisor.value()
 
   division = dividend.div_rem(divisor) else panic("the divisor isn't zero")
   division.quotient

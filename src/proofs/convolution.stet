@@ -1,0 +1,180 @@
+// Why the code's series add up every distribution at its weight.
+part of convolution
+
+spec fn is_series(series: [Nat], stations: [Station], last: Int, tally: Tally) -> Bool {
+  every n in 0..series.size { series[n].value() == weighed(stations, last, n, tally) }
+}
+
+spec fn value_at(series: [Nat], at: Int) -> Int {
+  if 0 <= at < series.size { series[at].value() } else { 0 }
+}
+
+// The terms of item `n` of a convolution in which fewer than `count` trucks are at the station.
+spec fn terms(series: [Nat], station: Station, n: Int, count: Int) -> Int {
+  if count <= 0 { return 0 }
+  here = count - 1
+  terms(series, station, n, here) + weight(station, here) * value_at(series, n - here)
+}
+
+// The same, with each term multiplied by its trucks at the station.
+spec fn counted_terms(series: [Nat], station: Station, n: Int, count: Int) -> Int {
+  if count <= 0 { return 0 }
+  here = count - 1
+  counted_terms(series, station, n, here)
+    + here * weight(station, here) * value_at(series, n - here)
+}
+
+spec fn is_served(served: [Nat], series: [Nat], station: Station, n: Int) -> Bool {
+  every k in 0..served.size {
+    served[k].value() == big.power(demand(station), k) * value_at(series, n - k)
+  }
+}
+
+spec fn horner(served: [Nat], count: Int) -> Int {
+  if count <= 0 {
+    0
+  } else {
+    horner(served, count - 1) * (count - 1) + value_at(served, count - 1)
+  }
+}
+
+proof fn exact_division(quotient: Int, divisor: Int) {
+  require quotient >= 0, divisor > 0
+  claim quotient * divisor / divisor == quotient
+}
+
+proof fn weight_while_served(station: Station, trucks: Int) {
+  claim if 0 <= trucks <= station.bays {
+    weight(station, trucks)
+      == big.power(demand(station), trucks) * product(trucks + 1, station.bays)
+  }
+}
+
+proof fn served_shifts(before: [Nat], after: [Nat], series: [Nat], station: Station, n: Int) {
+  require is_served(before, series, station, n - 1)
+  require after.size == before.size + 1, after[0].value() == value_at(series, n)
+  require every k in 1..after.size { after[k].value() == before[k - 1].value() * demand(station) }
+  claim is_served(after, series, station, n)
+
+  prove every k in 1..after.size {
+    after[k].value() == big.power(demand(station), k) * value_at(series, n - k)
+  } by {
+    prove big.power(demand(station), k) == demand(station) * big.power(demand(station), k - 1)
+    prove before[k - 1].value() == big.power(demand(station), k - 1) * value_at(series, n - k)
+  }
+}
+
+proof fn horner_adds_terms(served: [Nat], series: [Nat], station: Station, n: Int, count: Int) {
+  require is_served(served, series, station, n), 0 <= count <= served.size <= station.bays + 1
+  claim horner(served, count) * product(count, station.bays) == terms(series, station, n, count)
+
+  if count > 0 {
+    here = count - 1
+    horner_adds_terms(served, series, station, n, here)
+    weight_while_served(station, here)
+    prove product(here, station.bays) == here * product(count, station.bays)
+    prove value_at(served, here) == big.power(demand(station), here) * value_at(series, n - here)
+    prove horner(served, count) == horner(served, here) * here + value_at(served, here)
+  }
+}
+
+// With one more truck, the terms that have a queue are those that had every bay busy, times the
+// load.
+proof fn queue_grows(series: [Nat], station: Station, n: Int, count: Int) {
+  require count >= station.bays
+  decreases count
+  claim terms(series, station, n + 1, count + 1) - terms(series, station, n + 1, station.bays + 1)
+    == (terms(series, station, n, count) - terms(series, station, n, station.bays))
+      * station.load.value()
+
+  if count > station.bays {
+    queue_grows(series, station, n, count - 1)
+    prove weight(station, count) == weight(station, count - 1) * station.load.value()
+  }
+}
+
+// Each of the `n` trucks is at this station or an earlier one.
+proof fn trucks_split(series: [Nat], counted: [Nat], station: Station, n: Int, count: Int) {
+  require counted.size == series.size,
+    every m in 0..series.size { counted[m].value() == m * series[m].value() }
+  claim n * terms(series, station, n, count) - terms(counted, station, n, count)
+    == counted_terms(series, station, n, count)
+
+  if count > 0 {
+    here = count - 1
+    trucks_split(series, counted, station, n, here)
+    prove value_at(counted, n - here) == (n - here) * value_at(series, n - here)
+  }
+}
+
+// The part of `weighed` in which fewer than `count` trucks are at the last station.
+spec fn partial(stations: [Station], last: Int, fleet: Int, tally: Tally, count: Int) -> Int {
+  station = stations.get(last) else return 0
+  if count <= 0 { return 0 }
+  here = count - 1
+  partial(stations, last, fleet, tally, here)
+    + factor(tally, last, here) * weight(station, here)
+      * weighed(stations, last - 1, fleet - here, tally)
+}
+
+proof fn partial_is_sum(stations: [Station], last: Int, fleet: Int, tally: Tally, count: Int) {
+  require 0 < last < stations.size
+  claim partial(stations, last, fleet, tally, count) == range_list(0, count).sum(
+    here => factor(tally, last, here) * weight(stations[last], here)
+      * weighed(stations, last - 1, fleet - here, tally)
+  )
+
+  if count > 0 { partial_is_sum(stations, last, fleet, tally, count - 1) }
+}
+
+proof fn weighed_is_partial(stations: [Station], last: Int, fleet: Int, tally: Tally) {
+  require 0 < last < stations.size
+  claim weighed(stations, last, fleet, tally) == partial(stations, last, fleet, tally, fleet + 1)
+
+  partial_is_sum(stations, last, fleet, tally, fleet + 1)
+}
+
+spec fn tallied_terms(
+  series: [Nat],
+  station: Station,
+  position: Int,
+  n: Int,
+  tally: Tally,
+  count: Int,
+) -> Int {
+  if tally is :trucks_at(counted) and counted == position {
+    counted_terms(series, station, n, count)
+  } else {
+    terms(series, station, n, count)
+  }
+}
+
+proof fn terms_are_partial(
+  series: [Nat],
+  stations: [Station],
+  last: Int,
+  n: Int,
+  tally: Tally,
+  count: Int,
+) {
+  require 0 < last < stations.size, 0 <= count <= n + 1 <= series.size
+  require is_series(series, stations, last - 1, tally)
+  claim tallied_terms(series, stations[last], last, n, tally, count)
+    == partial(stations, last, n, tally, count)
+
+  if count > 0 {
+    here = count - 1
+    terms_are_partial(series, stations, last, n, tally, here)
+    prove value_at(series, n - here) == weighed(stations, last - 1, n - here, tally)
+  }
+}
+
+proof fn convolution_weighs(series: [Nat], stations: [Station], last: Int, n: Int, tally: Tally) {
+  require 0 < last < stations.size, 0 <= n < series.size
+  require is_series(series, stations, last - 1, tally)
+  claim tallied_terms(series, stations[last], last, n, tally, n + 1)
+    == weighed(stations, last, n, tally)
+
+  terms_are_partial(series, stations, last, n, tally, n + 1)
+  weighed_is_partial(stations, last, n, tally)
+}
