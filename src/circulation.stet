@@ -8,6 +8,10 @@ import ./ratio { Ratio }
 pub data Circulation { trucks: ExpectedTrucks, utilization: List<Ratio?> }
 
 pub fn solve(plan: Plan) -> Circulation {
+  // The expected numbers of trucks at all stations add up to exactly the fleet.
+  claim result.trucks.parts.size == plan.stations.size
+  claim result.trucks.parts.sum(part => part.value()) == plan.fleet * result.trucks.whole.value()
+
   stations = network(plan)
   busy = convolution.busy_bays(stations, plan.fleet)
   Circulation {

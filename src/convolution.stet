@@ -5,7 +5,7 @@
 // time, as a series whose item n covers all the ways to distribute n trucks.
 //
 // Station 0 is the road.
-part proofs/convolution
+part proofs/convolution, proofs/conservation
 
 import big { Nat }
 import ./ratio { Ratio, nat }
@@ -101,9 +101,14 @@ pub fn expected_trucks(stations: [Station], fleet: Count) -> ExpectedTrucks {
     part.value() == weighed(stations, stations.size - 1, fleet, :trucks_at(at))
   }
 
+  // The expected numbers of trucks add up to exactly the fleet.
+  claim result.parts.sum(part => part.value()) == fleet * result.whole.value()
+
   var parts = List<Nat>()
   for position in 0..stations.size {
     invariant parts.size == position
+    invariant parts.sum(part => part.value())
+      == trucks_below(stations, stations.size - 1, fleet, position)
     invariant every at, part in parts {
       part.value() == weighed(stations, stations.size - 1, fleet, :trucks_at(at))
     }
@@ -111,6 +116,7 @@ pub fn expected_trucks(stations: [Station], fleet: Count) -> ExpectedTrucks {
     parts.push(weigh(stations, fleet, :trucks_at(position))[fleet])
   }
 
+  proof trucks_are_conserved(stations, stations.size - 1, fleet)
   ExpectedTrucks { parts, whole: weigh(stations, fleet, :all)[fleet] }
 }
 
