@@ -24,12 +24,32 @@ pub data Plan {
   options: List<Option> = [],
 } where stations.size > 0, routing.shares.size == stations.size
 
+pub spec fn has_gained(before: Station, after: Station, extra_bays: Int) -> Bool {
+  after.name == before.name and after.minutes == before.minutes and match before.bays {
+    :limited(bays) => after.bays is :limited(more) and more == bays + extra_bays
+    :unlimited => after.bays is :unlimited
+  }
+}
+
 // The plan as it would be after buying `option`.
 pub fn Plan.expanded(self, option: Option) -> Plan {
   require option.bays.size == @stations.size
 
+  // An option adds just the trucks and bays that it lists, and changes nothing else.
+  claim result.fleet == @fleet + option.trucks
+  claim result.promise == @promise and result.target == @target and result.routing == @routing
+  claim result.stations.size == @stations.size
+  claim every at, station in @stations { has_gained(station, result.stations[at], option.bays[at]) }
+
   var stations = copy @stations
   for at, extra in option.bays {
+    invariant stations.size == @stations.size
+    invariant every done in 0..at {
+      has_gained(@stations[done], stations[done], option.bays[done])
+    }
+
+    invariant every left in at..stations.size { stations[left] == @stations[left] }
+
     if stations[at].bays is :limited(bays) { stations[at].bays = :limited(bays + extra) }
   }
 

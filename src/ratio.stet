@@ -59,6 +59,8 @@ pub fn Ratio.div(self, other: Ratio) -> Ratio {
 // One minus this.
 pub fn Ratio.complement(self) -> Ratio {
   require @numerator.compare(@denominator) <= 0
+  claim result.numerator.value() + @numerator.value() == @denominator.value()
+  claim result.denominator == @denominator
 
   rest = @denominator.checked_sub(@numerator) else panic("it's at most one")
   Ratio { numerator: rest, denominator: @denominator }
