@@ -1,4 +1,4 @@
-// spare-trucks [PLAN]
+// spare-trucks [--exact] [PLAN]
 //
 // Exits with 1 if the plan is refused, 2 if it can't be read, and 3 if output was lost.
 import cli
@@ -10,6 +10,7 @@ import ./report
 // Solves a leased fleet's circulation exactly, and prices spare trucks against extra bays.
 data Options {
   plan: cli.FileOrDash?,  // the plan, or else standard input
+  exact: Bool,            // also print the results as exact fractions
 }
 
 Options is cli.Cli { plan as "PLAN" }
@@ -29,7 +30,7 @@ fn main() -> u8 {
     return report_error(1, "{place}{refusal.message}")
   }
 
-  output = report.write(plan)
+  output = report.write(plan, options.exact)
   io.with_stdout(printer => printer(output)) catch e {
     return report_error(3, "the output is incomplete: {e.text()}")
   }

@@ -75,6 +75,22 @@ test "prices the options, cheapest first, and recommends one" with scenarios {
   })
 }
 
+test "--exact adds the fractions" with scenarios {
+  fractions = """
+    Exact chance of falling short: 1/111
+    Exact expected trucks at road: 70/37
+    Exact expected trucks at shop: 4/37
+
+    """
+
+  with_tool(() => {
+    expect run_command("--exact plan")
+      == CommandResult { stdout: "{one_spare_report}\n{fractions}" }
+    result = run_command("--exact", input: "{one_spare}option cost 1 trucks +1")
+    expect result.stdout.ends_with("Exact chance of falling short with 1 spare truck: 1/1111\n")
+  })
+}
+
 test "the verdict doesn't depend on rounding" with scenarios {
   with_tool(() => {
     expect_lines(one_spare.replace("99.9%", "110/111"), [

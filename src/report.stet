@@ -6,15 +6,18 @@ import ./numbers
 import ./plan { Option, Plan }
 import ./ratio { Ratio, nat }
 
-pub fn write(plan: Plan) -> Text {
+pub fn write(plan: Plan, with_fractions: Bool) -> Text {
   found = circulation.solve(plan)
   advised = advice.advise(plan)
-  [
+  var sections: List<Text> = [
     promise_section(plan, advised.current),
     station_table(plan, found),
     bottleneck_line(plan, found),
     "{option_table(plan, advised)}{recommendation(plan, advised)}\n",
-  ].join("\n")
+  ]
+
+  if with_fractions { sections.push(exact_section(plan, found, advised)) }
+  sections.join("\n")
 }
 
 // Chances are rounded against the planner, so that a fleet never looks safer than it is.
@@ -109,4 +112,20 @@ fn recommendation(plan: Plan, advised: Advice) -> Text {
     }
     :out_of_reach => "No listed option meets the target"
   }
+}
+
+// These may run to thousands of digits, so they aren't put in columns.
+fn exact_section(plan: Plan, found: Circulation, advised: Advice) -> Text {
+  var text = "Exact chance of falling short: {advised.current.complement().fraction_text()}\n"
+  for at, station in plan.stations {
+    trucks = Ratio { numerator: found.trucks.parts[at], denominator: found.trucks.whole }
+    text.add("Exact expected trucks at {station.name}: {trucks.fraction_text()}\n")
+  }
+
+  for at, option in plan.options {
+    chance = advised.with_options[at].complement().fraction_text()
+    text.add("Exact chance of falling short with {option_text(plan, option)}: {chance}\n")
+  }
+
+  text
 }
