@@ -53,6 +53,7 @@ fn cheapest(plan: Plan, availabilities: [Ratio]) -> Size? {
 
   var best: Size? = none
   for at, option in plan.options {
+    // `best` meets the target, and no option so far that meets it is cheaper.
     invariant if best is some(chosen) {
       chosen < at and not is_less(availabilities[chosen], plan.target)
     }

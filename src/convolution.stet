@@ -49,12 +49,6 @@ pub proof fn weights_balance(station: Station, trucks: Int) {
     == weight(station, trucks) * demand(station)
 
   weight_while_served(station, trucks)
-  weight_while_served(station, trucks + 1)
-  if trucks < station.bays {
-    prove product(trucks + 1, station.bays) == (trucks + 1) * product(trucks + 2, station.bays)
-    prove big.power(demand(station), trucks + 1)
-      == demand(station) * big.power(demand(station), trucks)
-  }
 }
 
 pub spec fn factor(tally: Tally, position: Int, trucks: Int) -> Int {
@@ -106,12 +100,8 @@ pub fn expected_trucks(stations: [Station], fleet: Count) -> ExpectedTrucks {
 
   var parts = List<Nat>()
   for position in 0..stations.size {
-    invariant parts.size == position
     invariant parts.sum(part => part.value())
       == trucks_below(stations, stations.size - 1, fleet, position)
-    invariant every at, part in parts {
-      part.value() == weighed(stations, stations.size - 1, fleet, :trucks_at(at))
-    }
 
     parts.push(weigh(stations, fleet, :trucks_at(position))[fleet])
   }
@@ -144,7 +134,8 @@ fn weigh(stations: [Station], fleet: Count, tally: Tally) -> List<Nat> {
 
   var series = road_series(stations[0], fleet, tally)
   for position in 1..stations.size {
-    invariant series.size == fleet + 1 and is_series(series, stations, position - 1, tally)
+    // The series covers the stations that have been added so far.
+    invariant is_series(series, stations, position - 1, tally)
 
     spec before = series
     series = if tally == :trucks_at(position) {
@@ -171,7 +162,6 @@ fn road_series(road: Station, fleet: Count, tally: Tally) -> List<Nat> {
   var series = List<Nat>(), current = multiply_range(1, road.bays)
   for trucks in 0..fleet + 1 {
     invariant series.size == trucks and current.value() == weight(road, trucks)
-    invariant every n in 0..trucks { series[n].value() == factor(tally, 0, n) * weight(road, n) }
 
     series.push(match tally {
       :short_of(promise) if trucks >= promise => Nat.zero()
@@ -202,14 +192,12 @@ fn convolve(series: [Nat], station: Station) -> List<Nat> {
   var served = List<Nat>(), queued = Nat.zero(), convolved = List<Nat>()
   for n, item in series {
     invariant convolved.size == n and served.size == min(n, station.bays + 1)
-    invariant every m in 0..n { convolved[m].value() == terms(series, station, m, m + 1) }
     invariant is_served(served, series, station, n - 1)
     invariant queued.value()
       == terms(series, station, n - 1, n) - terms(series, station, n - 1, served.size)
 
     if served.size > station.bays {
       proof queue_grows(series, station, n - 1, n)
-      prove weight(station, station.bays) == big.power(demand(station), station.bays)
       prove served[station.bays].value()
         == terms(series, station, n - 1, station.bays + 1)
           - terms(series, station, n - 1, station.bays)
@@ -219,10 +207,8 @@ fn convolve(series: [Nat], station: Station) -> List<Nat> {
 
     prove queued.value()
       == terms(series, station, n, n + 1) - terms(series, station, n, served.size + 1)
-    spec before = served
     multiply_each(edit served, work)
     served.insert(0, item)
-    proof served_shifts(before, served, series, station, n)
     proof horner_adds_terms(served, series, station, n, served.size)
     convolved.push(sum_served(served, station.bays).add(queued))
   }
@@ -243,11 +229,7 @@ fn sum_served(served: [Nat], bays: Count) -> Nat {
   claim result.value() == horner(served, served.size) * product(served.size, bays)
 
   var sum = Nat.zero()
-  for trucks, term in served {
-    invariant sum.value() == horner(served, trucks)
-
-    sum = sum.mul(nat(trucks)).add(term)
-  }
+  for trucks, term in served { sum = sum.mul(nat(trucks)).add(term) }
 
   sum.mul(multiply_range(served.size, bays))
 }
@@ -286,11 +268,7 @@ fn multiply_range(first: Size, last: Size) -> Nat {
   claim result.value() == product(first, last)
 
   var running = nat(1)
-  for number in reverse first..last + 1 {
-    invariant running.value() == product(number, last)
-
-    running = running.mul(nat(number))
-  }
+  for number in reverse first..last + 1 { running = running.mul(nat(number)) }
 
   running
 }

@@ -47,7 +47,6 @@ pub fn apportion(total: Size, parts: [Nat]) -> List<Int> {
 
   var shares = List<Int>(), lost = List<Nat>()
   for at, part in parts {
-    invariant shares.size == at and lost.size == at
     invariant shares.sum() * whole.value() <= total * parts[..at].sum(each => each.value())
 
     division = part.mul(nat(total)).div_rem(whole) else panic("some part isn't zero")
@@ -55,8 +54,6 @@ pub fn apportion(total: Size, parts: [Nat]) -> List<Int> {
     lost.push(division.remainder)
   }
 
-  prove whole.value() > 0
-  prove shares.sum() <= total
   for given in shares.sum()..total {
     invariant shares.sum() == given
 

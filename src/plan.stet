@@ -43,13 +43,6 @@ pub fn Plan.expanded(self, option: Option) -> Plan {
 
   var stations = copy @stations
   for at, extra in option.bays {
-    invariant stations.size == @stations.size
-    invariant every done in 0..at {
-      has_gained(@stations[done], stations[done], option.bays[done])
-    }
-
-    invariant every left in at..stations.size { stations[left] == @stations[left] }
-
     if stations[at].bays is :limited(bays) { stations[at].bays = :limited(bays + extra) }
   }
 

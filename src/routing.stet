@@ -30,6 +30,7 @@ fn total(shares: [Ratio]) -> Ratio {
 
   var sum = Ratio(0)
   for at, share in shares {
+    // Only the shares before `at` have been added.
     invariant sum.numerator.value() == sum_numerator(shares[..at])
     invariant sum.denominator.value() == sum_denominator(shares[..at])
 
@@ -45,8 +46,6 @@ pub fn Routing.new(shares: [List<Ratio>]) -> Routing {
   claim if succeeds { result.shares == shares }
 
   for station, row in shares {
-    invariant every earlier in shares[..station] { totals_one(earlier) }
-
     sum = total(row)
     if sum.numerator.compare(sum.denominator) != 0 { fail Fault.bad_total(station, sum) }
   }

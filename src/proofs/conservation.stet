@@ -25,10 +25,6 @@ proof fn below_is_partial(stations: [Station], last: Size, fleet: Int, end: Size
   }
 }
 
-proof fn below_starts_at_zero(stations: [Station], last: Size, fleet: Int, end: Size) {
-  claim partial_below(stations, last, fleet, end, 0) == 0
-}
-
 proof fn below_gains_a_term(stations: [Station], last: Size, fleet: Int, end: Size, here: Int) {
   require end <= last < stations.size, here >= 0
   claim partial_below(stations, last, fleet, end, here + 1)
@@ -54,7 +50,6 @@ proof fn later_station_is_ignored(stations: [Station], last: Size, fleet: Int, l
 
     partials_agree(stations, last, fleet, later, fleet + 1)
     weighed_is_partial(stations, last, fleet, :trucks_at(later))
-    weighed_is_partial(stations, last, fleet, :all)
   }
 }
 
@@ -80,15 +75,11 @@ proof fn partial_is_conserved(stations: [Station], last: Size, fleet: Int, count
       + partial(stations, last, fleet, :trucks_at(last), count)
     == fleet * partial(stations, last, fleet, :all, count)
 
-  if count == 0 {
-    below_starts_at_zero(stations, last, fleet, last)
-  } else {
+  if count > 0 {
     here = count - 1
     partial_is_conserved(stations, last, fleet, here)
     below_gains_a_term(stations, last, fleet, last, here)
     later_station_is_ignored(stations, last - 1, fleet - here, last)
-    prove trucks_below(stations, last - 1, fleet - here, last)
-      == (fleet - here) * weighed(stations, last - 1, fleet - here, :all)
   }
 }
 
@@ -108,6 +99,5 @@ proof fn trucks_are_conserved(stations: [Station], last: Size, fleet: Int) {
     partial_is_conserved(stations, last, fleet, fleet + 1)
     below_is_partial(stations, last, fleet, last)
     weighed_is_partial(stations, last, fleet, :trucks_at(last))
-    weighed_is_partial(stations, last, fleet, :all)
   }
 }

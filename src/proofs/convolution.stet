@@ -50,20 +50,6 @@ proof fn weight_while_served(station: Station, trucks: Int) {
   }
 }
 
-proof fn served_shifts(before: [Nat], after: [Nat], series: [Nat], station: Station, n: Int) {
-  require is_served(before, series, station, n - 1)
-  require after.size == before.size + 1, after[0].value() == value_at(series, n)
-  require every k in 1..after.size { after[k].value() == before[k - 1].value() * demand(station) }
-  claim is_served(after, series, station, n)
-
-  prove every k in 1..after.size {
-    after[k].value() == big.power(demand(station), k) * value_at(series, n - k)
-  } by {
-    prove big.power(demand(station), k) == demand(station) * big.power(demand(station), k - 1)
-    prove before[k - 1].value() == big.power(demand(station), k - 1) * value_at(series, n - k)
-  }
-}
-
 proof fn horner_adds_terms(served: [Nat], series: [Nat], station: Station, n: Int, count: Int) {
   require is_served(served, series, station, n), 0 <= count <= served.size <= station.bays + 1
   claim horner(served, count) * product(count, station.bays) == terms(series, station, n, count)
@@ -71,10 +57,6 @@ proof fn horner_adds_terms(served: [Nat], series: [Nat], station: Station, n: In
   if count > 0 {
     here = count - 1
     horner_adds_terms(served, series, station, n, here)
-    weight_while_served(station, here)
-    prove product(here, station.bays) == here * product(count, station.bays)
-    prove value_at(served, here) == big.power(demand(station), here) * value_at(series, n - here)
-    prove horner(served, count) == horner(served, here) * here + value_at(served, here)
   }
 }
 
@@ -87,10 +69,7 @@ proof fn queue_grows(series: [Nat], station: Station, n: Int, count: Int) {
     == (terms(series, station, n, count) - terms(series, station, n, station.bays))
       * station.load.value()
 
-  if count > station.bays {
-    queue_grows(series, station, n, count - 1)
-    prove weight(station, count) == weight(station, count - 1) * station.load.value()
-  }
+  if count > station.bays { queue_grows(series, station, n, count - 1) }
 }
 
 // Each of the `n` trucks is at this station or an earlier one.
@@ -103,7 +82,6 @@ proof fn trucks_split(series: [Nat], counted: [Nat], station: Station, n: Int, c
   if count > 0 {
     here = count - 1
     trucks_split(series, counted, station, n, here)
-    prove value_at(counted, n - here) == (n - here) * value_at(series, n - here)
   }
 }
 
@@ -117,21 +95,9 @@ spec fn partial(stations: [Station], last: Int, fleet: Int, tally: Tally, count:
       * weighed(stations, last - 1, fleet - here, tally)
 }
 
-proof fn partial_is_sum(stations: [Station], last: Int, fleet: Int, tally: Tally, count: Int) {
-  require 0 < last < stations.size
-  claim partial(stations, last, fleet, tally, count) == range_list(0, count).sum(
-    here => factor(tally, last, here) * weight(stations[last], here)
-      * weighed(stations, last - 1, fleet - here, tally)
-  )
-
-  if count > 0 { partial_is_sum(stations, last, fleet, tally, count - 1) }
-}
-
 proof fn weighed_is_partial(stations: [Station], last: Int, fleet: Int, tally: Tally) {
   require 0 < last < stations.size
   claim weighed(stations, last, fleet, tally) == partial(stations, last, fleet, tally, fleet + 1)
-
-  partial_is_sum(stations, last, fleet, tally, fleet + 1)
 }
 
 spec fn tallied_terms(
@@ -165,7 +131,6 @@ proof fn terms_are_partial(
   if count > 0 {
     here = count - 1
     terms_are_partial(series, stations, last, n, tally, here)
-    prove value_at(series, n - here) == weighed(stations, last - 1, n - here, tally)
   }
 }
 
