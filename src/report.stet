@@ -118,7 +118,7 @@ fn recommendation(plan: Plan, advised: Advice) -> Text {
 fn exact_section(plan: Plan, found: Circulation, advised: Advice) -> Text {
   var text = "Exact chance of falling short: {advised.current.complement().fraction_text()}\n"
   for at, station in plan.stations {
-    trucks = Ratio { numerator: found.trucks.parts[at], denominator: found.trucks.whole }
+    trucks = Ratio { numerator: found.trucks.parts[at], denominator: copy found.trucks.whole }
     text.add("Exact expected trucks at {station.name}: {trucks.fraction_text()}\n")
   }
 
