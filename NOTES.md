@@ -19,3 +19,21 @@
 5. The chance of falling short counts every distribution of my fleet at its true weight, and
    rounding never makes it look smaller or changes a verdict.
 6. The bottleneck that I'm shown is the station off the road whose bays are busiest.
+
+## Other rules
+- An availability that equals the target meets it.
+- A fleet that already meets the target is told to buy nothing, even if an option is free.
+- Among options of equal cost, the one with the most availability wins, and then the first listed.
+- The chance of falling short is printed rounded up and the availability rounded down, so 0.0000%
+  means never. Verdicts use the exact values.
+- Expected trucks are printed to thousandths that add up to the fleet, so two like stations may
+  differ by 0.001.
+- Stations that tie as the bottleneck are all named. One with unlimited bays is never the bottleneck.
+- A plan is refused unless trucks can get from every station to every other.
+- A plan is refused if the road has fewer bays than trucks are promised. A fleet that's smaller than
+  the promise is allowed, and always falls short.
+- A route or a station that's listed twice is refused, and so is an option that adds nothing, or
+  adds bays where they're unlimited.
+- A station's name is one word, in which case matters, and can't be `trucks`.
+- A count is from 1 to 4,294,967,295, and any other number has at most 5,000 digits. A fleet that's
+  too large to solve isn't refused, and runs until it's stopped or out of memory.
