@@ -1,5 +1,5 @@
 // How a plan's fleet is spread over its stations in the long run.
-import ./convolution { Count, ExpectedTrucks }
+import ./convolution { Count, ExpectedTrucks, weighed }
 import ./plan { Plan, Station }
 import ./ratio { Ratio }
 
@@ -25,6 +25,11 @@ pub fn solve(plan: Plan) -> Circulation {
 
 // The share of the time that at least the promised number of trucks is on the road.
 pub fn availability(plan: Plan) -> Ratio {
+  claim result.denominator.value()
+    == weighed(network(plan), plan.stations.size - 1, plan.fleet, :all)
+  claim result.denominator.value() - result.numerator.value()
+    == weighed(network(plan), plan.stations.size - 1, plan.fleet, :short_of(plan.promise))
+
   convolution.shortfall(network(plan), plan.fleet, plan.promise).complement()
 }
 

@@ -33,7 +33,9 @@ pub fn Ratio.is_below(self, other: Ratio) -> Bool {
 }
 
 pub fn Ratio.equals(self, other: Ratio) -> Bool {
-  @numerator.mul(other.denominator) == other.numerator.mul(@denominator)
+  claim result == (not is_less(self, other) and not is_less(other, self))
+
+  @numerator.mul(other.denominator).compare(other.numerator.mul(@denominator)) == 0
 }
 
 pub fn Ratio.add(self, other: Ratio) -> Ratio {
