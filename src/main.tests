@@ -102,6 +102,21 @@ test "the verdict doesn't depend on rounding" with scenarios {
   })
 }
 
+test "an option that equals the target has met it, and one a hair below has missed it"
+    with scenarios {
+  plan = "{one_spare}option cost 1 trucks +1"
+  with_tool(() => {
+    expect_lines(plan.replace("99.9%", "1110/1111"), [
+      "1 spare truck  1.00      0.0901%      99.9099%  met",
+      "Recommended: 1 spare truck, for 1.00",
+    ])
+    expect_lines(plan.replace("99.9%", "99.9099909990999099909991%"), [
+      "1 spare truck  1.00      0.0901%      99.9099%  missed",
+      "No listed option meets the target",
+    ])
+  })
+}
+
 test "a fleet that's smaller than the promise always falls short" with scenarios {
   plan = one_spare.replace("promise 1", "promise 3").replace("road bays 1", "road bays unlimited")
   with_tool(() => expect_lines(plan, ["Chance of falling short: 100.0000%"]))

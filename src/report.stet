@@ -1,6 +1,6 @@
 // The report that the planner reads.
 import unicode
-import ./advice { Advice }
+import ./advice { Advice, Outcome }
 import ./circulation { Circulation }
 import ./numbers
 import ./plan { Option, Plan }
@@ -27,8 +27,9 @@ fn shortfall_text(availability: Ratio) -> Text {
   numbers.percent_text(availability.complement(), 4, :ceiling)
 }
 
-fn promise_section(plan: Plan, availability: Ratio) -> Text {
-  verdict = if availability.is_below(plan.target) { "misses" } else { "meets" }
+fn promise_section(plan: Plan, current: Outcome) -> Text {
+  availability = current.availability
+  verdict = if current.meets_target { "meets" } else { "misses" }
   """
     Promise: {plan.promise} on {plan.stations[0].name}, from a fleet of {plan.fleet}
     Chance of falling short: {shortfall_text(availability)}
@@ -82,6 +83,21 @@ fn option_text(plan: Plan, option: Option) -> Text {
   additions.join(" + ")
 }
 
+fn option_row(plan: Plan, option: Option, outcome: Outcome) -> List<Text> {
+  claim result.size == 5
+
+  // The table gives the same verdict that the recommendation went by.
+  claim result[4] == if outcome.meets_target { "met" } else { "missed" }
+
+  [
+    option_text(plan, option),
+    option.cost.text().with_commas(),
+    shortfall_text(outcome.availability),
+    availability_text(outcome.availability),
+    if outcome.meets_target { "met" } else { "missed" },
+  ]
+}
+
 // The options from the cheapest to the dearest, and then a blank line.
 fn option_table(plan: Plan, advised: Advice) -> Text {
   if plan.options.is_empty() { return "" }
@@ -89,15 +105,7 @@ fn option_table(plan: Plan, advised: Advice) -> Text {
   var rows: List<List<Text>> = [["Option", "Cost", "Falls short", "Availability", "Target"]]
   positions = List.filled_by(plan.options.size, at => at)
   for at in positions.sorted_by(position => plan.options[position].cost) {
-    option = plan.options[at]
-    availability = advised.with_options[at]
-    rows.push([
-      option_text(plan, option),
-      option.cost.text().with_commas(),
-      shortfall_text(availability),
-      availability_text(availability),
-      if availability.is_below(plan.target) { "missed" } else { "met" },
-    ])
+    rows.push(option_row(plan, plan.options[at], advised.with_options[at]))
   }
 
   "{unicode.format_table(rows, [:left, :right, :right, :right, :left])}\n"
@@ -116,14 +124,15 @@ fn recommendation(plan: Plan, advised: Advice) -> Text {
 
 // These may run to thousands of digits, so they aren't put in columns.
 fn exact_section(plan: Plan, found: Circulation, advised: Advice) -> Text {
-  var text = "Exact chance of falling short: {advised.current.complement().fraction_text()}\n"
+  var text =
+    "Exact chance of falling short: {advised.current.availability.complement().fraction_text()}\n"
   for at, station in plan.stations {
     trucks = Ratio { numerator: found.trucks.parts[at], denominator: copy found.trucks.whole }
     text.add("Exact expected trucks at {station.name}: {trucks.fraction_text()}\n")
   }
 
   for at, option in plan.options {
-    chance = advised.with_options[at].complement().fraction_text()
+    chance = advised.with_options[at].availability.complement().fraction_text()
     text.add("Exact chance of falling short with {option_text(plan, option)}: {chance}\n")
   }
 
