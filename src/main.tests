@@ -91,6 +91,29 @@ test "--exact adds the fractions" with scenarios {
   })
 }
 
+// Each further truck in the shop is a tenth as likely, or a twentieth if it has a second bay.
+test "--exact gives each option its own fraction, in the plan's order" with scenarios {
+  options = """
+    option cost 3 trucks +2
+    option cost 1 shop +1
+    option cost 2 trucks +1
+    option cost 2 trucks +1 shop +1
+    """
+
+  fractions = """
+    Exact chance of falling short with 2 spare trucks: 1/11111
+    Exact chance of falling short with 1 bay at shop: 1/221
+    Exact chance of falling short with 1 spare truck: 1/1111
+    Exact chance of falling short with 1 spare truck + 1 bay at shop: 1/4421
+
+    """
+
+  with_tool(() => {
+    report = run_command("--exact", input: one_spare + options).stdout
+    expect report.cut_text("Exact expected trucks at shop: 4/37\n").1 == fractions
+  })
+}
+
 test "the verdict doesn't depend on rounding" with scenarios {
   with_tool(() => {
     expect_lines(one_spare.replace("99.9%", "110/111"), [
