@@ -1,5 +1,6 @@
 // Exact fractions that aren't negative, of any size.
 import big { Nat }
+import ./fraction { Fraction }
 
 // Arithmetic doesn't reduce a Ratio, since that costs far more than the arithmetic does. So compare
 // values with `is_below` and `equals`, and not with `==`.
@@ -20,6 +21,10 @@ pub fn Ratio.new(numerator: Size, denominator: Size = 1) -> Ratio {
 
 pub fn Ratio.whole(take n: Nat) -> Ratio { Ratio { numerator: n, denominator: nat(1) } }
 
+pub spec fn Ratio.value(self) -> Fraction {
+  Fraction { above: @numerator.value(), below: @denominator.value() }
+}
+
 pub fn Ratio.is_zero(self) -> Bool { @numerator.is_zero() }
 
 pub spec fn is_less(a: Ratio, b: Ratio) -> Bool {
@@ -39,6 +44,8 @@ pub fn Ratio.equals(self, other: Ratio) -> Bool {
 }
 
 pub fn Ratio.add(self, other: Ratio) -> Ratio {
+  claim result.value() == @value().plus(other.value())
+
   Ratio {
     numerator: @numerator.mul(other.denominator).add(other.numerator.mul(@denominator)),
     denominator: @denominator.mul(other.denominator),
@@ -46,6 +53,8 @@ pub fn Ratio.add(self, other: Ratio) -> Ratio {
 }
 
 pub fn Ratio.mul(self, other: Ratio) -> Ratio {
+  claim result.value() == @value().times(other.value())
+
   Ratio {
     numerator: @numerator.mul(other.numerator),
     denominator: @denominator.mul(other.denominator),
@@ -54,6 +63,7 @@ pub fn Ratio.mul(self, other: Ratio) -> Ratio {
 
 pub fn Ratio.div(self, other: Ratio) -> Ratio {
   require not other.is_zero()
+  claim result.value().times(other.value()).is_same(@value())
 
   @mul(Ratio { numerator: other.denominator, denominator: other.numerator })
 }
@@ -70,31 +80,61 @@ pub fn Ratio.complement(self) -> Ratio {
 
 // The same value in lowest terms.
 pub fn Ratio.reduced(self) -> Ratio {
+  claim result.value().is_same(@value())
+
   common = @numerator.gcd(@denominator)
   Ratio { numerator: quotient(@numerator, common), denominator: quotient(@denominator, common) }
 }
 
+// Divides a multiple of `divisor`. That's checked here, since the library's `gcd` isn't proved.
 pub fn quotient(dividend: Nat, divisor: Nat) -> Nat {
   require not divisor.is_zero()
   claim result.value() == dividend.value() / divisor.value()
+  claim result.value() * divisor.value() == dividend.value()
 
   division = dividend.div_rem(divisor) else panic("the divisor isn't zero")
+  if not division.remainder.is_zero() { panic("the divisor leaves no remainder") }
   division.quotient
+}
+
+pub spec fn is_scaled(wholes: [Nat], ratios: [Ratio], scale: Fraction) -> Bool {
+  scale.above > 0 and wholes.size == ratios.size and every at in 0..ratios.size {
+    fraction.whole(wholes[at].value()).is_same(ratios[at].value().times(scale))
+  }
 }
 
 // The smallest whole numbers that are in the same proportion to each other as `ratios`.
 pub fn whole_proportions(ratios: [Ratio]) -> List<Nat> {
   require ratios.any(ratio => not ratio.is_zero())
+  claim result.size == ratios.size
+  claim any scale: Fraction { is_scaled(result, ratios, scale) }
 
   var multiple = nat(1)
   for ratio in ratios {
+    invariant multiple.value() > 0
+
     multiple = multiple.mul(quotient(ratio.denominator, multiple.gcd(ratio.denominator)))
   }
 
   wholes = ratios.map(ratio => ratio.numerator.mul(quotient(multiple, ratio.denominator)))
   var common = Nat.zero()
   for whole in wholes { common = common.gcd(whole) }
-  wholes.map(whole => quotient(whole, common))
+  smallest = wholes.map(whole => quotient(whole, common))
+  spec scale = Fraction { above: multiple.value(), below: common.value() }
+  prove every at in 0..ratios.size {
+    fraction.whole(smallest[at].value()).is_same(ratios[at].value().times(scale))
+  } by {
+    spec factor = quotient(multiple, ratios[at].denominator).value()
+    cancels(smallest[at].value(), ratios[at].value(), scale, factor)
+  }
+
+  prove is_scaled(smallest, ratios, scale)
+  smallest
+}
+
+proof fn cancels(whole: Int, ratio: Fraction, scale: Fraction, factor: Int) {
+  require factor * ratio.below == scale.above, whole * scale.below == ratio.above * factor
+  claim fraction.whole(whole).is_same(ratio.times(scale))
 }
 
 // Reads a number such as "3", "0.25" or "1/3".
@@ -105,8 +145,8 @@ pub fn parse(text: Str) -> Ratio? {
     return Ratio { numerator: try Nat.parse_decimal(above), denominator }
   }
 
-  (whole, fraction) = text.cut('.')
-  places = fraction else ""
+  (whole, decimals) = text.cut('.')
+  places = decimals else ""
   Ratio {
     numerator: try Nat.parse_decimal("{whole}{places}"),
     denominator: nat(10).pow(places.size),
