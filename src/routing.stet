@@ -1,5 +1,6 @@
 // Where trucks go when they leave a station, and how often each station is visited as a result.
 // Stations are known here by their positions.
+import ./fraction { Fraction }
 import ./ratio { Ratio }
 
 // `shares[from][to]` is the share of the trucks leaving one station that go to another. Trucks can
@@ -23,6 +24,25 @@ pub spec fn sum_numerator(shares: [Ratio]) -> Int {
 }
 
 pub spec fn totals_one(shares: [Ratio]) -> Bool { sum_numerator(shares) == sum_denominator(shares) }
+
+// The trucks that station `to` gets from the first `count` stations, if `departures` leave each.
+pub spec fn inflow(departures: [Fraction], shares: [List<Ratio>], to: Int, count: Int) -> Fraction {
+  if count <= 0 { return fraction.whole(0) }
+  from = count - 1
+  leaving = departures.get(from) else return fraction.whole(0)
+  row = shares.get(from) else return fraction.whole(0)
+  share = row.get(to) else return fraction.whole(0)
+  inflow(departures, shares, to, from).plus(leaving.times(share.value()))
+}
+
+// As many trucks reach each station as leave it.
+pub spec fn balances(departures: [Fraction], shares: [List<Ratio>]) -> Bool {
+  departures.size == shares.size and every to in 0..shares.size {
+    inflow(departures, shares, to, shares.size).is_same(departures[to])
+  }
+}
+
+pub spec fn values(ratios: [Ratio]) -> [Fraction] { ratios.map(ratio => ratio.value()) }
 
 fn total(shares: [Ratio]) -> Ratio {
   claim result.numerator.value() == sum_numerator(shares)
@@ -82,6 +102,9 @@ fn first_unreached(count: Size, is_linked: fn(Size, Size) -> Bool) -> Size? {
 // This is the elimination of Grassmann, Taksar and Heyman, which never subtracts. It takes out one
 // station at a time, and sends the trucks that went there straight on to where they'd go next.
 pub fn Routing.visits(self) -> List<Ratio> {
+  // This holds because the answer is checked, so the elimination needs no proof.
+  claim balances(values(result), @shares)
+
   var flow = copy @shares
   for last in reverse 1..flow.size {
     leaving = total(flow[last][..last]).reduced()
@@ -104,8 +127,15 @@ pub fn Routing.visits(self) -> List<Ratio> {
 }
 
 fn Routing.is_balanced(self, visits: [Ratio]) -> Bool {
+  require visits.size == @shares.size
+  claim result == balances(values(visits), @shares)
+
   for station, departures in visits {
-    if not arrivals(visits, @shares, station).equals(departures) { return false }
+    arriving = arrivals(visits, @shares, station)
+    spec expected = inflow(values(visits), @shares, station, visits.size)
+    proof fraction.same_is_transitive(expected, arriving.value(), departures.value())
+    proof fraction.same_is_transitive(arriving.value(), expected, departures.value())
+    if not arriving.equals(departures) { return false }
   }
 
   true
@@ -113,10 +143,21 @@ fn Routing.is_balanced(self, visits: [Ratio]) -> Bool {
 
 // The trucks that `station` gets from the stations that `visits` covers.
 fn arrivals(visits: [Ratio], shares: [List<Ratio>], station: Size) -> Ratio {
+  claim result.value().is_same(inflow(values(visits), shares, station, visits.size))
+
   var sum = Ratio(0)
   for from, departures in visits {
+    invariant sum.value().is_same(inflow(values(visits), shares, station, from))
+
     share = shares[from][station]
+    spec before = sum.value()
     if not share.is_zero() { sum = sum.add(departures.mul(share)).reduced() }
+    proof fraction.adds_a_term(
+      before,
+      inflow(values(visits), shares, station, from),
+      departures.value().times(share.value()),
+      sum.value(),
+    )
   }
 
   sum
