@@ -1,11 +1,45 @@
 // How a plan's fleet is spread over its stations in the long run.
+part proofs/network
+
 import ./convolution { Count, ExpectedTrucks, weighed }
+import ./fraction { Fraction }
 import ./plan { Plan, Station }
 import ./ratio { Ratio }
+import ./routing
 
 // `utilization` is the share of the time that each station's bays are busy. It's none for a station
 // with unlimited bays.
 pub data Circulation { trucks: ExpectedTrucks, utilization: List<Ratio?> }
+
+// The bays that are busy when the station has so many trucks.
+pub spec fn busy_bays(station: Station, trucks: Int) -> Int {
+  match station.bays {
+    :limited(bays) => min(trucks, bays)
+    :unlimited => trucks
+  }
+}
+
+// How often trucks leave each station, in a unit that they share: its work over its service time.
+pub spec fn departures(stations: [convolution.Station], plan: Plan) -> [Fraction] {
+  require stations.size == plan.stations.size
+
+  range_list(0, stations.size).map(at => {
+    fraction.whole(convolution.demand(stations[at])).over(plan.stations[at].minutes.value())
+  })
+}
+
+// What Gordon and Newell's weights ask of a network, if they're to be this plan's. It serves as
+// many trucks at once as the plan does, and its loads are such that, at the plan's times and
+// shares, as many trucks reach each station as leave it.
+pub spec fn is_network_of(stations: [convolution.Station], plan: Plan) -> Bool {
+  stations.size == plan.stations.size
+    and routing.balances(departures(stations, plan), plan.routing.shares)
+    and every at in 0..stations.size {
+      every trucks in 0..plan.fleet + 1 {
+        min(trucks, stations[at].bays) == busy_bays(plan.stations[at], trucks)
+      }
+    }
+}
 
 pub fn solve(plan: Plan) -> Circulation {
   // The expected numbers of trucks at all stations add up to exactly the fleet.
@@ -25,6 +59,7 @@ pub fn solve(plan: Plan) -> Circulation {
 
 // The share of the time that at least the promised number of trucks is on the road.
 pub fn availability(plan: Plan) -> Ratio {
+  claim is_network_of(network(plan), plan)
   claim result.denominator.value()
     == weighed(network(plan), plan.stations.size - 1, plan.fleet, :all)
   claim result.denominator.value() - result.numerator.value()
@@ -54,11 +89,28 @@ fn usable_bays(station: Station, fleet: Count) -> Count {
 }
 
 fn network(plan: Plan) -> List<convolution.Station> {
+  claim is_network_of(result, plan)
+
   visits = plan.routing.visits()
   bays = plan.stations.map(station => usable_bays(station, plan.fleet))
-  loads = ratio.whole_proportions(List.filled_by(bays.size, at => {
-    visits[at].mul(plan.stations[at].minutes).div(Ratio(bays[at]))
-  }))
+  work = List.filled_by(bays.size, at => work_per_bay(visits[at], plan.stations[at], bays[at]))
+  loads = ratio.whole_proportions(work)
+  stations =
+    List.filled_by(bays.size, at => convolution.Station { bays: bays[at], load: loads[at] })
 
-  List.filled_by(bays.size, at => convolution.Station { bays: bays[at], load: loads[at] })
+  prove every scale: Fraction {
+    if ratio.is_scaled(loads, work, scale) {
+      routing.balances(departures(stations, plan), plan.routing.shares)
+    }
+  } by {
+    loads_balance(stations, plan, visits, work, scale)
+  }
+
+  stations
+}
+
+fn work_per_bay(visits: Ratio, station: Station, bays: Count) -> Ratio {
+  claim is_work_per_bay(result, visits, station, bays)
+
+  visits.mul(station.minutes).div(Ratio(bays))
 }

@@ -18,6 +18,12 @@ pub spec fn Fraction.times(self, other: Fraction) -> Fraction {
   Fraction { above: @above * other.above, below: @below * other.below }
 }
 
+pub spec fn Fraction.over(self, other: Fraction) -> Fraction {
+  require other.above > 0
+
+  Fraction { above: @above * other.below, below: @below * other.above }
+}
+
 pub proof fn same_is_transitive(a: Fraction, b: Fraction, c: Fraction) {
   claim if a.is_same(b) and b.is_same(c) { a.is_same(c) }
 }
@@ -41,4 +47,22 @@ pub proof fn adds_a_term(before: Fraction, expected: Fraction, term: Fraction, a
   if term.above == 0 { zero_adds_nothing(before, term) }
   plus_keeps_same(before, expected, term)
   same_is_transitive(after, before.plus(term), expected.plus(term))
+}
+
+pub proof fn times_keeps_same(a: Fraction, b: Fraction, factor: Fraction) {
+  require a.is_same(b)
+  claim a.times(factor).is_same(b.times(factor))
+}
+
+// A scaled sum stays scaled when a share of a scaled term is added to it.
+pub proof fn scales_a_term(
+  sum: Fraction,
+  scaled_sum: Fraction,
+  term: Fraction,
+  scaled_term: Fraction,
+  share: Fraction,
+  scale: Fraction,
+) {
+  require scaled_sum.is_same(sum.times(scale)), scaled_term.is_same(term.times(scale))
+  claim scaled_sum.plus(scaled_term.times(share)).is_same(sum.plus(term.times(share)).times(scale))
 }

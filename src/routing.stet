@@ -1,5 +1,7 @@
 // Where trucks go when they leave a station, and how often each station is visited as a result.
 // Stations are known here by their positions.
+part proofs/balance
+
 import ./fraction { Fraction }
 import ./ratio { Ratio }
 
