@@ -42,9 +42,31 @@ pub spec fn is_network_of(stations: [convolution.Station], plan: Plan) -> Bool {
 }
 
 pub fn solve(plan: Plan) -> Circulation {
+  spec last = plan.stations.size - 1
+  spec all = weighed(network(plan), last, plan.fleet, :all)
+  claim is_network_of(network(plan), plan)
+
+  // Each station's expected trucks are its average over every distribution of this plan's fleet.
+  claim result.trucks.whole.value() == all
+  claim every at, part in result.trucks.parts {
+    part.value() == weighed(network(plan), last, plan.fleet, :trucks_at(at))
+  }
+
   // The expected numbers of trucks at all stations add up to exactly the fleet.
   claim result.trucks.parts.size == plan.stations.size
   claim result.trucks.parts.sum(part => part.value()) == plan.fleet * result.trucks.whole.value()
+
+  // So are its busy bays, and its utilization is their share of all the bays that the plan gives
+  // it.
+  claim result.utilization.size == plan.stations.size
+  claim every at, station in plan.stations {
+    match station.bays {
+      :limited(bays) => result.utilization[at] is some(share)
+        and share.numerator.value() == weighed(network(plan), last, plan.fleet, :busy_at(at))
+        and share.denominator.value() == all * bays
+      :unlimited => result.utilization[at] is none
+    }
+  }
 
   stations = network(plan)
   busy = convolution.busy_bays(stations, plan.fleet)

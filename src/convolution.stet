@@ -5,7 +5,7 @@
 // time, as a series whose item n covers all the ways to distribute n trucks.
 //
 // Station 0 is the road.
-part proofs/convolution, proofs/conservation
+part proofs/convolution, proofs/conservation, proofs/busy
 
 import big { Nat }
 import ./ratio { Ratio, nat }
@@ -20,6 +20,7 @@ pub type Tally =
   | all              // 1
   | short_of(Size)   // 1 if fewer trucks than this are on the road, or else 0
   | trucks_at(Size)  // the number of trucks at this station
+  | busy_at(Size)    // the number of busy bays at this station
 
 // The product of the numbers from `first` to `last`.
 pub spec fn product(first: Int, last: Int) -> Int {
@@ -51,11 +52,12 @@ pub proof fn weights_balance(station: Station, trucks: Int) {
   weight_while_served(station, trucks)
 }
 
-pub spec fn factor(tally: Tally, position: Int, trucks: Int) -> Int {
+pub spec fn factor(tally: Tally, position: Int, station: Station, trucks: Int) -> Int {
   match tally {
     :all => 1
     :short_of(promise) => if position == 0 and trucks >= promise { 0 } else { 1 }
     :trucks_at(counted) => if position == counted { trucks } else { 1 }
+    :busy_at(counted) => if position == counted { min(trucks, station.bays) } else { 1 }
   }
 }
 
@@ -65,9 +67,12 @@ pub spec fn weighed(stations: [Station], last: Int, fleet: Int, tally: Tally) ->
   decreases last
 
   station = stations.get(last) else return 0
-  if last == 0 { return factor(tally, 0, fleet) * weight(station, fleet) }
+  if last == 0 {
+    return factor(tally, 0, station, fleet) * weight(station, fleet)
+  }
+
   range_list(0, fleet + 1).sum(
-    here => factor(tally, last, here) * weight(station, here)
+    here => factor(tally, last, station, here) * weight(station, here)
       * weighed(stations, last - 1, fleet - here, tally)
   )
 }
@@ -113,8 +118,20 @@ pub fn expected_trucks(stations: [Station], fleet: Count) -> ExpectedTrucks {
 // The expected number of busy bays at each station.
 pub fn busy_bays(stations: [Station], fleet: Count) -> List<Ratio> {
   require stations.size > 0
+  claim result.size == stations.size
+  claim every at, busy in result {
+    busy.numerator.value() == weighed(stations, stations.size - 1, fleet, :busy_at(at))
+      and busy.denominator.value() == weighed(stations, stations.size - 1, fleet, :all)
+  }
 
   totals = weigh(stations, fleet, :all)
+  prove every at, station in stations {
+    weighed(stations, stations.size - 1, fleet, :busy_at(at))
+      == demand(station) * totals[fleet - 1].value()
+  } by {
+    busy_is_demand(stations, stations.size - 1, fleet, at)
+  }
+
   stations.map(station => Ratio {
     numerator: station.work().mul(totals[fleet - 1]),
     denominator: totals[fleet],
@@ -128,7 +145,7 @@ fn Station.work(self) -> Nat { nat(@bays).mul(@load) }
 // The road comes first, because it has by far the most bays and the first station needs no
 // convolution.
 fn weigh(stations: [Station], fleet: Count, tally: Tally) -> List<Nat> {
-  require stations.size > 0
+  require stations.size > 0, tally is not :busy_at(_)
   claim result.size == fleet + 1
   claim is_series(result, stations, stations.size - 1, tally)
 
@@ -155,8 +172,11 @@ fn weigh(stations: [Station], fleet: Count, tally: Tally) -> List<Nat> {
 }
 
 fn road_series(road: Station, fleet: Count, tally: Tally) -> List<Nat> {
+  require tally is not :busy_at(_)
   claim result.size == fleet + 1
-  claim every n in 0..result.size { result[n].value() == factor(tally, 0, n) * weight(road, n) }
+  claim every n in 0..result.size {
+    result[n].value() == factor(tally, 0, road, n) * weight(road, n)
+  }
 
   work = road.work()
   var series = List<Nat>(), current = multiply_range(1, road.bays)

@@ -91,7 +91,7 @@ spec fn partial(stations: [Station], last: Int, fleet: Int, tally: Tally, count:
   if count <= 0 { return 0 }
   here = count - 1
   partial(stations, last, fleet, tally, here)
-    + factor(tally, last, here) * weight(station, here)
+    + factor(tally, last, station, here) * weight(station, here)
       * weighed(stations, last - 1, fleet - here, tally)
 }
 
@@ -123,7 +123,7 @@ proof fn terms_are_partial(
   tally: Tally,
   count: Int,
 ) {
-  require 0 < last < stations.size, 0 <= count <= n + 1 <= series.size
+  require 0 < last < stations.size, 0 <= count <= n + 1 <= series.size, tally is not :busy_at(_)
   require is_series(series, stations, last - 1, tally)
   claim tallied_terms(series, stations[last], last, n, tally, count)
     == partial(stations, last, n, tally, count)
@@ -135,7 +135,7 @@ proof fn terms_are_partial(
 }
 
 proof fn convolution_weighs(series: [Nat], stations: [Station], last: Int, n: Int, tally: Tally) {
-  require 0 < last < stations.size, 0 <= n < series.size
+  require 0 < last < stations.size, 0 <= n < series.size, tally is not :busy_at(_)
   require is_series(series, stations, last - 1, tally)
   claim tallied_terms(series, stations[last], last, n, tally, n + 1)
     == weighed(stations, last, n, tally)
