@@ -2,13 +2,40 @@
 import big { Nat }
 import ./ratio { Ratio, nat }
 
+// What a reader takes a text such as "12.340" to mean, in units of its last place. It's none unless
+// the text has that many places.
+pub spec fn read_units(text: [u8], places: Int) -> Int? {
+  point = text.size - places - 1
+  if places <= 0 or point <= 0 or text[point] != '.' { return none }
+  digits = text[..point] + text[point + 1..]
+  if every digit in digits { '0' <= digit <= '9' } { value_of_digits(digits, 10) } else { none }
+}
+
+// The same for a text such as "12.340%".
+pub spec fn read_percent_units(text: [u8], places: Int) -> Int? {
+  if text.last() != some('%') { return none }
+  read_units(text[..text.size - 1], places)
+}
+
 // `units` with a decimal point before its last `places` digits.
 pub fn decimal_text(units: Nat, places: Size) -> Text {
   require places > 0
+  claim read_units(result, places) == some(units.value())
 
-  digits = units.decimal().pad_start(places + 1, '0')
+  plain = units.decimal()
+  digits = plain.pad_start(places + 1, '0')
   point = digits.size - places
-  "{digits[..point]}.{digits[point..]}"
+  proof decimal_back(units.value())
+  proof zeros_add_nothing(places + 1 - plain.char_count(), plain)
+  prove value_of_digits(digits, 10) == units.value()
+  prove every digit in digits.bytes { '0' <= digit <= '9' }
+  text = "{digits[..point]}.{digits[point..]}"
+  prove text.bytes[..point] + text.bytes[point + 1..] == digits.bytes
+  text
+}
+
+proof fn zeros_add_nothing(count: Int, digits: [u8]) {
+  claim value_of_digits(repeated_byte('0', count) + digits, 10) == value_of_digits(digits, 10)
 }
 
 // A share without any rounding: "99.5%", or "2/3" if its digits would never end.
@@ -25,6 +52,14 @@ pub fn share_text(share: Ratio) -> Text {
 
 // `share` as a percentage with so many decimal places.
 pub fn percent_text(share: Ratio, places: Size, rounding: Round) -> Text {
+  claim read_percent_units(result, places) is some(shown)
+    and big.is_rounded_quotient(
+      shown,
+      share.numerator.value() * big.power(10, places + 2),
+      share.denominator.value(),
+      rounding,
+    )
+
   scaled = share.numerator.mul(nat(10).pow(places + 2)).to_integer()
   units = scaled.div_rounded(share.denominator.to_integer(), rounding)
     else panic("no denominator is zero")

@@ -20,22 +20,60 @@ pub fn write(plan: Plan, with_fractions: Bool) -> Text {
   sections.join("\n")
 }
 
-// Chances are rounded against the planner, so that a fleet never looks safer than it is.
-fn availability_text(availability: Ratio) -> Text { numbers.percent_text(availability, 4, :floor) }
+// The text never makes the availability look larger, and is within a millionth of it.
+spec fn shows_availability(text: [u8], availability: Ratio) -> Bool {
+  millionths = numbers.read_percent_units(text, 4) else return false
+  all = availability.denominator.value()
+  kept = availability.numerator.value()
+  millionths * all <= kept * 1_000_000 < (millionths + 1) * all
+}
+
+// The text never makes the chance of falling short look smaller, and is within a millionth of it.
+spec fn shows_shortfall(text: [u8], availability: Ratio) -> Bool {
+  millionths = numbers.read_percent_units(text, 4) else return false
+  all = availability.denominator.value()
+  short = all - availability.numerator.value()
+  (millionths - 1) * all < short * 1_000_000 <= millionths * all
+}
+
+fn availability_text(availability: Ratio) -> Text {
+  claim shows_availability(result, availability)
+
+  numbers.percent_text(availability, 4, :floor)
+}
 
 fn shortfall_text(availability: Ratio) -> Text {
+  claim shows_shortfall(result, availability)
+
   numbers.percent_text(availability.complement(), 4, :ceiling)
 }
 
 fn promise_section(plan: Plan, current: Outcome) -> Text {
-  availability = current.availability
-  verdict = if current.meets_target { "meets" } else { "misses" }
   """
     Promise: {plan.promise} on {plan.stations[0].name}, from a fleet of {plan.fleet}
-    Chance of falling short: {shortfall_text(availability)}
-    Availability: {availability_text(availability)}, which {verdict} the target of {numbers.share_text(plan.target)}
+    {shortfall_line(current.availability)}
+    {availability_line(current)} the target of {numbers.share_text(plan.target)}
 
     """
+}
+
+fn shortfall_line(availability: Ratio) -> Text {
+  claim any shown: Text {
+    result == "Chance of falling short: {shown}" and shows_shortfall(shown, availability)
+  }
+
+  "Chance of falling short: {shortfall_text(availability)}"
+}
+
+fn availability_line(current: Outcome) -> Text {
+  claim any shown: Text {
+    shows_availability(shown, current.availability)
+      and result
+        == "Availability: {shown}, which {if current.meets_target { "meets" } else { "misses" }}"
+  }
+
+  verdict = if current.meets_target { "meets" } else { "misses" }
+  "Availability: {availability_text(current.availability)}, which {verdict}"
 }
 
 fn station_table(plan: Plan, found: Circulation) -> Text {
@@ -85,6 +123,8 @@ fn option_text(plan: Plan, option: Option) -> Text {
 
 fn option_row(plan: Plan, option: Option, outcome: Outcome) -> List<Text> {
   claim result.size == 5
+  claim shows_shortfall(result[2], outcome.availability)
+  claim shows_availability(result[3], outcome.availability)
 
   // The table gives the same verdict that the recommendation went by.
   claim result[4] == if outcome.meets_target { "met" } else { "missed" }
