@@ -66,12 +66,22 @@ pub fn percent_text(share: Ratio, places: Size, rounding: Round) -> Text {
   "{decimal_text(units.magnitude, places)}%"
 }
 
+// Whether `rounded` is less than one away from `dividend / divisor`.
+pub spec fn is_near(rounded: Int, dividend: Int, divisor: Int) -> Bool {
+  -divisor < rounded * divisor - dividend < divisor
+}
+
 // Splits `total` in proportion to `parts`. Each result is rounded down, and then those that lost
 // most are rounded up instead until the total is reached.
 pub fn apportion(total: Size, parts: [Nat]) -> List<Int> {
   require parts.any(part => not part.is_zero())
   claim result.size == parts.size
   claim result.sum() == total
+
+  // No share is off by as much as one.
+  claim every at, share in result {
+    is_near(share, total * parts[at].value(), parts.sum(part => part.value()))
+  }
 
   var whole = Nat.zero()
   for at, part in parts {
@@ -82,7 +92,13 @@ pub fn apportion(total: Size, parts: [Nat]) -> List<Int> {
 
   var shares = List<Int>(), lost = List<Nat>()
   for at, part in parts {
-    invariant shares.sum() * whole.value() <= total * parts[..at].sum(each => each.value())
+    invariant shares.size == at and lost.size == at
+    invariant shares.sum() * whole.value() + lost.sum(each => each.value())
+      == total * parts[..at].sum(each => each.value())
+    invariant every done in 0..at {
+      shares[done] * whole.value() + lost[done].value() == total * parts[done].value()
+        and lost[done].value() < whole.value()
+    }
 
     division = part.mul(nat(total)).div_rem(whole) else panic("some part isn't zero")
     shares.push(Int(division.quotient.to_u64() else panic("no share is above the total")))
@@ -92,11 +108,23 @@ pub fn apportion(total: Size, parts: [Nat]) -> List<Int> {
   for given in shares.sum()..total {
     invariant shares.sum() == given
 
+    // While the total isn't reached, some share that lost something hasn't been rounded up.
+    invariant lost.sum(each => each.value()) >= (total - given) * whole.value()
+    invariant every at in 0..parts.size {
+      is_near(shares[at], total * parts[at].value(), whole.value())
+        and (lost[at].value() == 0
+          or shares[at] * whole.value() + lost[at].value() == total * parts[at].value())
+    }
+
     var neediest = 0
     for at in 1..lost.size {
+      invariant every earlier in 0..at { lost[earlier].value() <= lost[neediest].value() }
+
       if lost[at].compare(lost[neediest]) > 0 { neediest = at }
     }
 
+    prove lost[neediest].value() > 0
+    prove lost[neediest].value() < whole.value()
     shares[neediest] += 1
     lost[neediest] = Nat.zero()
   }

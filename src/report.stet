@@ -1,4 +1,5 @@
 // The report that the planner reads.
+import big { Nat }
 import unicode
 import ./advice { Advice, Outcome }
 import ./circulation { Circulation }
@@ -76,8 +77,25 @@ fn availability_line(current: Outcome) -> Text {
   "Availability: {availability_text(current.availability)}, which {verdict}"
 }
 
+// Each station's expected trucks, as they're printed.
+fn trucks_column(fleet: Size, parts: [Nat]) -> List<Text> {
+  claim result.size == parts.size
+  claim result.sum(cell => numbers.read_units(cell, 3) else 0) == fleet * 1000
+  claim every at, cell in result {
+    numbers.read_units(cell, 3) is some(thousandths)
+      and numbers.is_near(
+        thousandths,
+        fleet * 1000 * parts[at].value(),
+        parts.sum(part => part.value()),
+      )
+  }
+
+  numbers.apportion(fleet * 1000, parts)
+    .map(thousandths => numbers.decimal_text(nat(thousandths), 3))
+}
+
 fn station_table(plan: Plan, found: Circulation) -> Text {
-  thousandths = numbers.apportion(plan.fleet * 1000, found.trucks.parts)
+  trucks = trucks_column(plan.fleet, found.trucks.parts)
   var rows: List<List<Text>> = [["Station", "Bays", "Expected trucks", "Bays busy"]]
   for at, station in plan.stations {
     bays = match station.bays {
@@ -86,10 +104,10 @@ fn station_table(plan: Plan, found: Circulation) -> Text {
     }
 
     busy = found.utilization[at].map(share => numbers.percent_text(share, 1, :half_up)) else "-"
-    rows.push([station.name, bays, numbers.decimal_text(nat(thousandths[at]), 3), busy])
+    rows.push([station.name, bays, trucks[at], busy])
   }
 
-  rows.push(["Total", "", numbers.decimal_text(nat(thousandths.sum()), 3)])
+  rows.push(["Total", "", "{plan.fleet}.000"])
   unicode.format_table(rows, [:left, :right, :right, :right])
 }
 
