@@ -11,6 +11,15 @@ pub data Outcome { availability: Ratio, meets_target: Bool }
 // The outcome as things stand, and with each of the plan's options.
 pub data Advice { current: Outcome, with_options: List<Outcome>, verdict: Verdict }
 
+// Whether one option wins over another of the same cost: by more availability, or else by coming
+// first.
+pub spec fn wins_tie(outcomes: [Outcome], winner: Int, loser: Int) -> Bool {
+  won = outcomes.get(winner) else return false
+  lost = outcomes.get(loser) else return false
+  is_less(lost.availability, won.availability)
+    or (winner <= loser and not is_less(won.availability, lost.availability))
+}
+
 pub fn advise(plan: Plan) -> Advice {
   claim result.current.availability == circulation.availability(plan)
   claim result.with_options.size == plan.options.size
@@ -34,6 +43,15 @@ pub fn advise(plan: Plan) -> Advice {
       and every at, option in plan.options {
         if option.cost < plan.options[chosen].cost { not result.with_options[at].meets_target }
       }
+  }
+
+  // It wins over every other option that costs the same and meets the target.
+  claim if result.verdict is :buy(chosen) {
+    every at, option in plan.options {
+      if option.cost == plan.options[chosen].cost and result.with_options[at].meets_target {
+        wins_tie(result.with_options, chosen, at)
+      }
+    }
   }
 
   // The planner is never turned away while some option would do.
@@ -63,6 +81,7 @@ fn assess(plan: Plan) -> Outcome {
 // availability, and then the first.
 fn cheapest(plan: Plan, outcomes: [Outcome]) -> Size? {
   require outcomes.size == plan.options.size
+  claim (result is not none) == outcomes.any(outcome => outcome.meets_target)
 
   var best: Size? = none
   for at, option in plan.options {
@@ -73,6 +92,16 @@ fn cheapest(plan: Plan, outcomes: [Outcome]) -> Size? {
         or (best is some(chosen) and plan.options[chosen].cost <= plan.options[earlier].cost)
     }
 
+    // Nor does any of the same cost win a tie with it.
+    invariant if best is some(chosen) {
+      every earlier in 0..at {
+        if plan.options[earlier].cost == plan.options[chosen].cost
+            and outcomes[earlier].meets_target {
+          wins_tie(outcomes, chosen, earlier)
+        }
+      }
+    }
+
     if not outcomes[at].meets_target { continue }
     if best is some(rival) {
       rival_cost = plan.options[rival].cost
@@ -80,6 +109,17 @@ fn cheapest(plan: Plan, outcomes: [Outcome]) -> Size? {
         or (option.cost == rival_cost
           and outcomes[rival].availability.is_below(outcomes[at].availability))
       if not is_better { continue }
+      prove every earlier in 0..at {
+        if wins_tie(outcomes, rival, earlier) and option.cost == rival_cost {
+          wins_tie(outcomes, at, earlier)
+        }
+      } by {
+        ratio.less_is_transitive(
+          outcomes[earlier].availability,
+          outcomes[rival].availability,
+          outcomes[at].availability,
+        )
+      }
     }
 
     best = at
