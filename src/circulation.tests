@@ -17,12 +17,6 @@ fn plan_of(places: [Place], fleet: Count, promise: Count) -> Plan {
   }
 }
 
-fn is_near(exact: Ratio, modeled: F64) -> Bool {
-  value = exact.numerator.to_integer().divide_to_float(exact.denominator.to_integer())
-    else panic("it's small")
-  (value - modeled).abs() < 1e-9
-}
-
 type StationCount = Int where 1 <= it <= 4
 
 test "matches the Markov chain" (
@@ -34,19 +28,17 @@ test "matches the Markov chain" (
   places = markov.places_from(drafts[..count])
   states = markov.long_run(places, fleet)
   plan = plan_of(places, fleet, promise)
-  expect is_near(
-    availability(plan),
-    markov.average(states, trucks => if trucks[0] >= promise { 1 } else { 0 }),
-  )
+  kept = markov.average(states, trucks => if trucks[0] >= promise { 1 } else { 0 })
+  expect availability(plan).equals(kept)
 
   found = solve(plan)
   for at, place in places {
     expected = Ratio { numerator: found.trucks.parts[at], denominator: found.trucks.whole }
-    expect is_near(expected, markov.average(states, trucks => trucks[at]))
+    expect expected.equals(markov.average(states, trucks => trucks[at]))
 
     busy = markov.average(states, trucks => place.busy_bays(trucks[at]))
     if place.bays is some(bays) {
-      expect found.utilization[at] is some(share) and is_near(share, busy / F64(bays))
+      expect found.utilization[at] is some(share) and share.mul(Ratio(bays)).equals(busy)
     } else {
       expect found.utilization[at] is none
     }

@@ -1,12 +1,14 @@
 // A slow model that knows nothing of visits, product forms or convolutions. It follows single
-// trucks from station to station as a Markov chain, and solves that in floating point.
+// trucks from station to station as a Markov chain, and solves that exactly.
+import big { Integer, Nat }
+import ./ratio { Ratio, nat }
 
 // `parts[to]` is in proportion to the share of trucks sent to each station. No bays means
 // unlimited.
 pub data Place { bays: Int?, minutes: Int, parts: List<Int> }
 
-// The chance of finding so many trucks at each place.
-pub data State { trucks: List<Int>, chance: F64 }
+// The chance of finding so many trucks at each place is in proportion to `weight`.
+pub data State { trucks: List<Int>, weight: Nat }
 
 pub fn Place.busy_bays(self, trucks: Int) -> Int { min(trucks, @bays else trucks) }
 
@@ -24,47 +26,71 @@ pub fn long_run(places: [Place], fleet: Int) -> List<State> {
   states = distributions(places.size, fleet)
   count = states.size
 
-  // Each state is entered as often as it's left. The last column is the right-hand side.
-  var equations = List.filled(count, List.filled(count + 1, 0.0))
+  // Every rate is a whole number in this period.
+  var period = 1
+  for place in places { period *= place.minutes * place.parts.sum() }
+
+  // Each state is left as often as it's entered.
+  var equations = List.filled(count, List.filled(count, 0))
   for before, trucks in states {
     for from, place in places {
       if trucks[from] == 0 { continue }
       for to, parts in place.parts {
-        rate = F64(place.busy_bays(trucks[from]) * parts) / F64(place.minutes * place.parts.sum())
+        rate = place.busy_bays(trucks[from]) * parts * period / (place.minutes * place.parts.sum())
         var moved = copy trucks
         moved[from] -= 1
         moved[to] += 1
         after = states.find(moved) else panic("every distribution is listed")
-        equations[after][before] += rate
-        equations[before][before] -= rate
+        equations[before][before] += rate
+        equations[after][before] -= rate
       }
     }
   }
 
-  equations[0] = List.filled(count + 1, 1.0)  // The chances total one.
-  chances = solve_linear(equations)
-  List.filled_by(count, at => State { trucks: states[at], chance: chances[at] })
+  weights = solve_linear(equations.map(row => row.map(rate => Integer.from_int(rate))))
+  List.filled_by(count, at => State { trucks: states[at], weight: weights[at].magnitude })
 }
 
-fn solve_linear(take rows: List<List<F64>>) -> List<F64> {
-  count = rows.size
-  for column in 0..count {
-    pivot = rows[column..].find_max_by(row => row[column].abs()) else panic("a row is left")
-    rows.swap(column, column + pivot)
-    for other in 0..count {
-      if other == column { continue }
-      multiple = rows[other][column] / rows[column][column]
-      for at in column..=count { rows[other][at] -= multiple * rows[column][at] }
+// Whole numbers for which each row adds up to zero, by Bareiss's elimination. The last row follows
+// from the others, and no pivot is zero, since every state leads to every other.
+fn solve_linear(take rows: List<List<Integer>>) -> List<Integer> {
+  last = rows.size - 1
+  var pivot = Integer.from_int(1)
+  for column in 0..last {
+    for row in column + 1..last {
+      for at in column + 1..=last {
+        kept = rows[row][at].mul(rows[column][column])
+        rows[row][at] = divide(kept.sub(rows[row][column].mul(rows[column][at])), pivot)
+      }
     }
+
+    pivot = rows[column][column]
   }
 
-  List.filled_by(count, at => rows[at][count] / rows[at][at])
+  var answer = List.filled(rows.size, pivot)
+  for row in reverse 0..last {
+    var rest = Integer.from_int(0)
+    for at in row + 1..=last { rest = rest.sub(rows[row][at].mul(answer[at])) }
+    answer[row] = divide(rest, rows[row][row])
+  }
+
+  answer
 }
 
-pub fn average(states: [State], measure: fn([Int]) -> Int) -> F64 {
-  var sum = 0.0
-  for state in states { sum += state.chance * F64(measure(state.trucks)) }
-  sum
+fn divide(dividend: Integer, divisor: Integer) -> Integer {
+  division = dividend.div_rem_floor(divisor) else panic("no pivot is zero")
+  if not division.remainder.is_zero() { panic("Bareiss's divisions are exact") }
+  division.quotient
+}
+
+pub fn average(states: [State], measure: fn([Int]) -> Int) -> Ratio {
+  var measured = Nat.zero(), all = Nat.zero()
+  for state in states {
+    measured = measured.add(state.weight.mul(nat(measure(state.trucks))))
+    all = all.add(state.weight)
+  }
+
+  Ratio { numerator: measured, denominator: all }
 }
 
 pub type Few = Int where 1 <= it <= 5
