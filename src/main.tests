@@ -187,6 +187,7 @@ test "a refused plan exits with 1, and one that can't be read with 2" with scena
     scenarios.write_file("binary", [0xff])
     expect run_command("binary") == error(1, "the plan isn't UTF-8 text")
     expect run_command("x") == error(2, "\"x\": no such file or folder")
+    expect run_command("--exactly plan").exit_code == 2
     expect run_command("--help").stdout.contains("usage")
   })
 }

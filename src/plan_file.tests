@@ -61,6 +61,19 @@ test "refuses a count that's out of range" {
     == "4: `{count}` isn't a whole number from 1 to 4294967295"
 }
 
+test "accepts the largest count and the longest number, and no more digits" {
+  expect parse(sample.replace("fleet 5", "fleet 4294967295")).fleet == 4_294_967_295
+  expect refusal("99.5%", "0.{"9".repeat(4999)}") == "accepted"
+  long = "0.{"9".repeat(5000)}"
+  expect refusal("99.5%", long) == "3: `{long}` isn't a share from 0 to 1, such as 25%, 0.25 or 1/4"
+}
+
+test "case matters in a station's name" {
+  expect refusal("3 on road", "3 on Road") == "2: no station is named Road"
+  expect refusal("station road", "station Shop bays 1 time 1h\nstation road")
+    == "the shares leaving Shop total 0%, not 100%"
+}
+
 test "refuses a time that's zero or has no unit" {
   time = each("0h", "-1h", "90", "h", "2m")
   expect refusal("1.5h", time) == "4: `{time}` isn't a time above zero, such as 45min, 1.5h or 30d"
@@ -90,6 +103,21 @@ test "refuses an option that makes no sense" {
   expect refusal("shop +1", "wash +1") == "9: no station is named wash"
   expect refusal("station shop", "station trucks")
     == "4: a station can't be named trucks, since options use that word"
+}
+
+type Exponent = Int where 0 <= it <= 80
+type Factor = Int where 1 <= it <= 30
+
+test "a target is printed as exactly what was asked for" (
+  above: u8,
+  twos: Exponent,
+  fives: Exponent,
+  rest: Factor,
+) {
+  below = ratio.nat(2).pow(twos).mul(ratio.nat(5).pow(fives)).mul(ratio.nat(rest))
+  target = Ratio { numerator: ratio.nat(above), denominator: below }
+  if Ratio(1).is_below(target) { return }
+  expect parse(sample.replace("99.5%", numbers.share_text(target))).target.equals(target)
 }
 
 test "a damaged plan is read or refused, and never panics" (position: u16, replacement: Text) {

@@ -27,6 +27,43 @@ test "refuses a station that trucks can't reach, or can't come back from" {
   expect route(["0 1 0", "0 0 1", "0 1 0"]) fails :no_way(1, 0)
 }
 
+test "of all the ways to link four stations, just those that strand no truck are accepted" {
+  for pattern in 0..1 << 12 {
+    // Each station also sends trucks to itself, so that its shares can total one.
+    var links = List.filled(4, List.filled(4, 1)), bits = pattern
+    for from in 0..4 {
+      for to in 0..4 {
+        if from == to { continue }
+        links[from][to] = bits % 2
+        bits /= 2
+      }
+    }
+
+    shares = links.map(row => row.map(link => Ratio(link, row.sum())))
+    leads = closure(links)
+    _ = Routing(shares) catch fault {
+      expect fault is :no_way(from, to) and not leads[from][to]
+      continue
+    }
+
+    expect leads.all(row => not row.has(false))
+  }
+}
+
+// Whether any chain of links leads from one station to another, by Warshall's method.
+fn closure(links: [List<Int>]) -> List<List<Bool>> {
+  var leads = links.map(row => row.map(link => link > 0))
+  for via in 0..links.size {
+    for from in 0..links.size {
+      for to in 0..links.size {
+        if leads[from][via] and leads[via][to] { leads[from][to] = true }
+      }
+    }
+  }
+
+  leads
+}
+
 test "the balance check rejects wrong visits" {
   routing = route(["0 1", "3/4 1/4"])
   expect routing.is_balanced([Ratio(3), Ratio(4)])
