@@ -190,7 +190,6 @@ fn road_series(road: Station, fleet: Count, tally: Tally) -> List<Nat> {
     })
 
     proof weights_balance(road, trucks)
-    proof exact_division(weight(road, trucks + 1), min(trucks + 1, road.bays))
     current = ratio.quotient(current.mul(work), nat(min(trucks + 1, road.bays)))
   }
 

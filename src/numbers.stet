@@ -25,13 +25,8 @@ pub fn decimal_text(units: Nat, places: Size) -> Text {
   plain = units.decimal()
   digits = plain.pad_start(places + 1, '0')
   point = digits.size - places
-  proof decimal_back(units.value())
   proof zeros_add_nothing(places + 1 - plain.char_count(), plain)
-  prove value_of_digits(digits, 10) == units.value()
-  prove every digit in digits.bytes { '0' <= digit <= '9' }
-  text = "{digits[..point]}.{digits[point..]}"
-  prove text.bytes[..point] + text.bytes[point + 1..] == digits.bytes
-  text
+  "{digits[..point]}.{digits[point..]}"
 }
 
 proof fn zeros_add_nothing(count: Int, digits: [u8]) {

@@ -136,7 +136,6 @@ fn Routing.is_balanced(self, visits: [Ratio]) -> Bool {
     arriving = arrivals(visits, @shares, station)
     spec expected = inflow(values(visits), @shares, station, visits.size)
     proof fraction.same_is_transitive(expected, arriving.value(), departures.value())
-    proof fraction.same_is_transitive(arriving.value(), expected, departures.value())
     if not arriving.equals(departures) { return false }
   }
 

@@ -15,11 +15,8 @@ pub proof fn scaling_keeps_balance(
     inflow(after, shares, to, shares.size).is_same(after[to])
   } by {
     spec arriving = inflow(before, shares, to, shares.size)
-    spec scaled = inflow(after, shares, to, shares.size)
     inflow_is_scaled(before, after, scale, shares, to, shares.size)
     fraction.times_keeps_same(arriving, before[to], scale)
-    fraction.same_is_transitive(scaled, arriving.times(scale), before[to].times(scale))
-    fraction.same_is_transitive(scaled, before[to].times(scale), after[to])
   }
 }
 

@@ -47,7 +47,6 @@ proof fn busy_is_demand(stations: [Station], last: Size, fleet: Int, at: Size) {
     if fleet > 0 { weights_balance(stations[0], fleet - 1) }
   } else {
     weighed_is_partial(stations, last, fleet, :busy_at(at))
-    weighed_is_partial(stations, last, fleet - 1, :all)
     if at == last {
       busy_at_last(stations, last, fleet, fleet)
     } else {

@@ -38,11 +38,6 @@ spec fn horner(served: [Nat], count: Int) -> Int {
   }
 }
 
-proof fn exact_division(quotient: Int, divisor: Int) {
-  require quotient >= 0, divisor > 0
-  claim quotient * divisor / divisor == quotient
-}
-
 proof fn weight_while_served(station: Station, trucks: Int) {
   claim if 0 <= trucks <= station.bays {
     weight(station, trucks)

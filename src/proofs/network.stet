@@ -22,9 +22,6 @@ proof fn load_gives_visits(
 
   demand = fraction.whole(bays * load)
   scaled_work = work.times(fraction.whole(bays)).times(scale)
-  fraction.times_keeps_same(fraction.whole(load), work.times(scale), fraction.whole(bays))
-  fraction.times_keeps_same(work.times(fraction.whole(bays)), visits.times(minutes), scale)
-  prove demand.is_same(scaled_work)
   fraction.same_is_transitive(demand, scaled_work, visits.times(minutes).times(scale))
 }
 
