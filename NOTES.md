@@ -28,6 +28,9 @@
   means never. Verdicts use the exact values.
 - Expected trucks are printed to thousandths that add up to the fleet, so two like stations may
   differ by 0.001.
+- How busy the bays are is printed to the nearest tenth of a percent, with a half rounded up.
+- The road is printed first, and then the stations in the plan's order. The table has the options
+  from the cheapest to the dearest, and `--exact` has them in the plan's order.
 - Stations that tie as the bottleneck are all named. One with unlimited bays is never the bottleneck.
 - A plan is refused unless trucks can get from every station to every other.
 - A plan is refused if the road has fewer bays than trucks are promised. A fleet that's smaller than

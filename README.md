@@ -61,19 +61,37 @@ bays off the road cost more: one such station makes that 14 seconds for 1,000 tr
 
 ## What's proved, and what's tested
 Proved, for every run that finishes:
-- The expected numbers of trucks at all stations add up to exactly the fleet. Rounding them keeps
-  that total.
 - Routing is refused for its totals exactly when the shares leaving some station don't total one.
-- A recommended expansion meets the target, and no cheaper listed option does. It says that nothing
-  is needed exactly when the fleet already meets the target, and that no option does only if none
-  does. Each option is judged with just the trucks and bays that it lists.
-- Given each station's bays and load, the chance of falling short and the expected trucks equal the
-  sums over every distribution of the fleet, at Gordon and Newell's weights.
-- Given how busy the bays are, the bottleneck is the busiest station off the road.
+- The network that's solved is the plan's, given the two checks below. Each station serves as many
+  trucks at once as the plan says, and its load is such that, at the plan's times and shares, as
+  many trucks reach it as leave it.
+- The chance of falling short, the expected trucks and how busy the bays are equal the averages over
+  every distribution of the fleet in that network, at Gordon and Newell's weights.
+- The expected numbers of trucks at all stations add up to exactly the fleet. So do their printed
+  digits, and each is less than 0.001 from its exact value.
+- A station counts as the bottleneck exactly when it's off the road, has limited bays, and no other
+  such station's bays are busier.
+- A recommended expansion meets the target, and no cheaper listed option does. Among those of the
+  same cost, it has the most availability, and then comes first. The advice is to buy nothing
+  exactly when the fleet already meets the target, and that no option does only if none does. Each
+  option is judged with just the trucks and bays that it lists.
+- `meets` or `misses`, and `met` or `missed`, are the verdicts that the recommendation went by. They
+  come from the exact availability, and one that equals the target meets it.
+- The printed digits never make a chance of falling short look smaller, or an availability larger,
+  and are less than 0.0001% from the exact value.
 
-Checked on every run: the visits that are worked out from the routing bring as many trucks to each
-station as leave it.
+Checked on every run, which panics if one fails:
+- The visits that are worked out from the routing bring as many trucks to each station as leave it.
+  The check is proved right, and the elimination that finds the visits is only tested.
+- A common divisor that's cancelled leaves no remainder, since the library's `gcd` isn't proved.
 
-Only tested: reading the plan, turning visits and times into loads, how busy the bays are, breaking
-ties between options, and the printed text. The availability, expected trucks and busy bays of small
-random plans are compared with a Markov chain that's solved independently.
+The proofs begin at the plan as it was read, and end at the report's single cells and lines. They
+rely on the claims of the standard library and its big integers. These are only tested:
+- Reading the plan, and refusing it for anything but its totals, such as trucks that are stranded.
+- That Gordon and Newell's weights give the long-run chances. That's their theorem.
+- Putting each result in its place in the report, and naming the bottleneck and the recommendation.
+- The printed target, costs, totals and busy bays, the fractions of `--exact`, and the exit codes.
+- That a run finishes.
+
+The tests solve small random plans independently, as a Markov chain in exact arithmetic, and compare
+every line of the report with that. Their targets are at an availability, or a hair to either side.
