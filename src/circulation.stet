@@ -56,8 +56,7 @@ pub fn solve(plan: Plan) -> Circulation {
   claim result.trucks.parts.size == plan.stations.size
   claim result.trucks.parts.sum(part => part.value()) == plan.fleet * result.trucks.whole.value()
 
-  // So are its busy bays, and its utilization is their share of all the bays that the plan gives
-  // it.
+  // A station's utilization is its average of busy bays, over all the bays that the plan gives it.
   claim result.utilization.size == plan.stations.size
   claim every at, station in plan.stations {
     match station.bays {
