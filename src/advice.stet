@@ -14,6 +14,7 @@ pub data Advice { current: Outcome, with_options: List<Outcome>, verdict: Verdic
 // Whether one option wins over another of the same cost: by more availability, or else by coming
 // first.
 pub spec fn wins_tie(outcomes: [Outcome], winner: Int, loser: Int) -> Bool {
+  opaque
   won = outcomes.get(winner) else return false
   lost = outcomes.get(loser) else return false
   is_less(lost.availability, won.availability)
@@ -82,6 +83,19 @@ fn assess(plan: Plan) -> Outcome {
 fn cheapest(plan: Plan, outcomes: [Outcome]) -> Size? {
   require outcomes.size == plan.options.size
   claim (result is not none) == outcomes.any(outcome => outcome.meets_target)
+  claim if result is some(chosen) {
+    chosen < outcomes.size and outcomes[chosen].meets_target and every at, option in plan.options {
+      if option.cost < plan.options[chosen].cost { not outcomes[at].meets_target }
+    }
+  }
+
+  claim if result is some(chosen) {
+    every at, option in plan.options {
+      if option.cost == plan.options[chosen].cost and outcomes[at].meets_target {
+        wins_tie(outcomes, chosen, at)
+      }
+    }
+  }
 
   var best: Size? = none
   for at, option in plan.options {
