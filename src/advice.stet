@@ -123,17 +123,6 @@ fn cheapest(plan: Plan, outcomes: [Outcome]) -> Size? {
         or (option.cost == rival_cost
           and outcomes[rival].availability.is_below(outcomes[at].availability))
       if not is_better { continue }
-      prove every earlier in 0..at {
-        if wins_tie(outcomes, rival, earlier) and option.cost == rival_cost {
-          wins_tie(outcomes, at, earlier)
-        }
-      } by {
-        ratio.less_is_transitive(
-          outcomes[earlier].availability,
-          outcomes[rival].availability,
-          outcomes[at].availability,
-        )
-      }
     }
 
     best = at

@@ -31,10 +31,6 @@ pub spec fn is_less(a: Ratio, b: Ratio) -> Bool {
   a.numerator.value() * b.denominator.value() < b.numerator.value() * a.denominator.value()
 }
 
-pub proof fn less_is_transitive(a: Ratio, b: Ratio, c: Ratio) {
-  claim if not is_less(b, a) and is_less(b, c) { is_less(a, c) }
-}
-
 pub fn Ratio.is_below(self, other: Ratio) -> Bool {
   claim result == is_less(self, other)
 

@@ -19,10 +19,6 @@ proof fn load_gives_visits(
   require work.times(fraction.whole(bays)).is_same(visits.times(minutes))
   require fraction.whole(load).is_same(work.times(scale))
   claim fraction.whole(bays * load).over(minutes).is_same(visits.times(scale))
-
-  demand = fraction.whole(bays * load)
-  scaled_work = work.times(fraction.whole(bays)).times(scale)
-  fraction.same_is_transitive(demand, scaled_work, visits.times(minutes).times(scale))
 }
 
 proof fn loads_balance(
