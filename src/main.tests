@@ -192,6 +192,14 @@ test "a refused plan exits with 1, and one that can't be read with 2" with scena
   })
 }
 
+test "a cost of 290.000 isn't taken for the cheapest, at 290" with scenarios {
+  options = "option cost 205000 trucks +1\noption cost 290.000 trucks +2"
+  with_tool(() => {
+    expect run_command("", input: one_spare + options)
+      == error(1, "line 9: `290.000` isn't a cost, such as 60000 or 1250.50")
+  })
+}
+
 test "a reader that goes away ends the tool with 141" with scenarios {
   with_tool(() => {
     process = start_command("plan")
