@@ -105,6 +105,27 @@ test "refuses an option that makes no sense" {
     == "4: a station can't be named trucks, since options use that word"
 }
 
+data Amount { thousands: u16, ones: Ones, cents: Cents? }
+type Ones = Int where 0 <= it <= 999
+type Cents = Int where 0 <= it <= 99
+
+fn Amount.text(self, separator: Str, point: Str) -> Text {
+  whole = (Int(@thousands) * 1000 + @ones).with_commas().replace(",", separator)
+  whole + (@cents.map(cents => "{point}{cents.zero_pad(2)}") else "")
+}
+
+test "however a cost is punctuated, it's read as what was meant or else refused" (amount: Amount) {
+  written =
+    amount.text(separator: each("", ".", ",", "'", "_", " ", "\u{a0}"), point: each(".", ","))
+  plan = parse(sample.replace("1250.50", written)) catch e {
+    expect e.line == 9 and written != amount.text(separator: "", point: ".")
+    return
+  }
+
+  meant = Amount { ..amount, cents: amount.cents else 0 }
+  expect "{plan.options[0].cost}" == meant.text(separator: "", point: ".")
+}
+
 type Exponent = Int where 0 <= it <= 80
 type Factor = Int where 1 <= it <= 30
 
