@@ -38,5 +38,8 @@
 - A route or a station that's listed twice is refused, and so is an option that adds nothing, or
   adds bays where they're unlimited.
 - A station's name is one word, in which case matters, and can't be `trucks`.
-- A count is from 1 to 4,294,967,295, and any other number has at most 5,000 digits. A fleet that's
-  too large to solve isn't refused, and runs until it's stopped or out of memory.
+- A cost has no sign, exponent or separator between its thousands, so `290.000` is refused. In a time
+  or a share, which may have more decimals, a point is always the decimal point.
+- A count is from 1 to 4,294,967,295, and a cost from 0 to 92,233,720,368,547,758.07. Any other number
+  has at most 5,000 digits.
+- A fleet that's too large to solve isn't refused, and runs until it's stopped or out of memory.

@@ -166,8 +166,11 @@ fn Line.count(self, word: Str) -> Count {
   fail @refusal("`{word}` isn't a whole number from 1 to {u32.max_value()}")
 }
 
+// `Money.read` alone would take a sign, an exponent, and 290.000 for 290.
 fn Line.cost(self, word: Str) -> Money {
-  if Money.read(word) is some(cost) and cost >= 0 { return cost }
+  decimals = word.cut('.').1 else ""
+  is_plain = decimals.size <= 2 and word.bytes.all(byte => byte.is_digit() or byte == '.')
+  if is_plain and Money.read(word) is some(cost) { return cost }
   fail @refusal("`{word}` isn't a cost, such as 60000 or 1250.50")
 }
 

@@ -68,6 +68,13 @@ test "accepts the largest count and the longest number, and no more digits" {
   expect refusal("99.5%", long) == "3: `{long}` isn't a share from 0 to 1, such as 25%, 0.25 or 1/4"
 }
 
+test "accepts a cost from nothing to the largest, with up to two decimals" {
+  cost = each("0", "7", "7.5", "7.50", ".5", "92233720368547758.07")
+  expect refusal("1250.50", cost) == "accepted"
+  expect refusal("1250.50", "92233720368547758.08")
+    == "9: `92233720368547758.08` isn't a cost, such as 60000 or 1250.50"
+}
+
 test "case matters in a station's name" {
   expect refusal("3 on road", "3 on Road") == "2: no station is named Road"
   expect refusal("station road", "station Shop bays 1 time 1h\nstation road")
@@ -94,7 +101,7 @@ test "reads an option, and expands the plan by it" {
 }
 
 test "refuses an option that makes no sense" {
-  cost = each("-1", "0.001", "1,000", "free", "99999999999999999999")
+  cost = each("-1", "+1", "0.001", "1.250", "1,000", "29e3", ".", "free", "99999999999999999999")
   expect refusal("1250.50", cost) == "9: `{cost}` isn't a cost, such as 60000 or 1250.50"
   expect refusal("shop +1 trucks +2", each("", "shop", "shop 1", "shop -1", "shop +1 trucks"))
     == "9: expected `option cost AMOUNT [trucks +COUNT] [STATION +BAYS]...`"
