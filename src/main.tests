@@ -200,6 +200,14 @@ test "a cost of 290.000 isn't taken for the cheapest, at 290" with scenarios {
   })
 }
 
+test "a comment doesn't swallow the options that follow it after a bare CR" with scenarios {
+  options = "option cost 9 trucks +2\n# From the dealer\roption cost 5 trucks +1\r"
+  with_tool(() => {
+    expect run_command("", input: one_spare + options)
+      == error(1, "line 9: a line has to end with LF or CR LF, and not with U+000D")
+  })
+}
+
 test "a reader that goes away ends the tool with 141" with scenarios {
   with_tool(() => {
     process = start_command("plan")
