@@ -20,6 +20,36 @@ test "reads a plan, and puts the road first" {
     and plan.routing.shares[1][0].equals(Ratio(2, 3))
 }
 
+// Everything that Unicode counts as the end of a line.
+table Ending   | text: Str  | is_usual: Bool {
+  lf           | "\n"       | true
+  cr_lf        | "\r\n"     | true
+  cr           | "\r"       | false
+  vertical_tab | "\u{b}"    | false
+  form_feed    | "\u{c}"    | false
+  next_line    | "\u{85}"   | false
+  line         | "\u{2028}" | false
+  paragraph    | "\u{2029}" | false
+}
+
+test "however its lines end, a plan is read whole or else refused" (extras: [(Ending, Bool)?; 4]) {
+  var text = "{sample}\n", plain = "{sample}\n", is_usual = true
+  for at, extra in extras {
+    (ending, has_comment) = extra else continue
+    option = "option cost {at} trucks +1"
+    text.add("{option}{if has_comment { " # a quote" } else { "" }}{ending.text}")
+    plain.add("{option}\n")
+    is_usual = is_usual and ending.is_usual
+  }
+
+  plan = parse(text) catch _ {
+    expect not is_usual
+    return
+  }
+
+  expect plan.options == parse(plain).options
+}
+
 // Why the sample is refused after one edit.
 fn refusal(before: Str, after: Str) -> Text {
   _ = parse(sample.replace(before, after)) catch e {
