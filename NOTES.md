@@ -37,6 +37,8 @@
   the promise is allowed, and always falls short.
 - A route or a station that's listed twice is refused, and so is an option that adds nothing, or
   adds bays where they're unlimited.
+- Lines end with LF or CR LF. A plan with another line break inside a line, such as a bare CR or
+  U+2028, is refused, even if that's in a comment.
 - A station's name is one word, in which case matters, and can't be `trucks`.
 - A cost has no sign, exponent or separator between its thousands, so `290.000` is refused. In a time
   or a share, which may have more decimals, a point is always the decimal point.

@@ -62,6 +62,12 @@ pub fn parse(text: Str) -> Plan {
 fn split_lines(text: Str) -> List<Line> {
   var lines = List<Line>()
   for index, line in text.trim_prefix("\u{feff}").lines() {
+    if line.trim().char_list().first_where(is_line_break) is some(stray) {
+      code = "U+{Int(stray).hex(4).upper_ascii()}"
+      message = "a line has to end with LF or CR LF, and not with {code}"
+      fail Refusal { line: index + 1, message }
+    }
+
     words = line.cut('#').0.words().map(word => "{word}")
     first = words.first() else continue
     keyword = Keyword.from_name(first) else {
@@ -74,6 +80,10 @@ fn split_lines(text: Str) -> List<Line> {
 
   lines
 }
+
+// Some editors begin a new line at these and others don't, so nobody can tell where a comment that
+// has one was meant to end.
+fn is_line_break(c: Char) -> Bool { c is '\n'..='\r' | '\u{85}' | '\u{2028}' | '\u{2029}' }
 
 fn only_line(lines: [Line], keyword: Keyword) -> Line {
   match lines.filter(line => line.keyword == keyword) {

@@ -83,6 +83,13 @@ test "refuses lines that are missing, repeated or malformed" {
   expect refusal("unlimited", "2") == "2: road has 2 bays, so 3 trucks can never work there"
 }
 
+test "refuses a line break inside a line, and lets a blank one at either end pass" {
+  expect refusal("\n", "\r") == "1: a line has to end with LF or CR LF, and not with U+000D"
+  expect refusal("are ignored", "are\u{2028}ignored")
+    == "2: a line has to end with LF or CR LF, and not with U+2028"
+  expect refusal("\n", each("\r\r\n", "\n\r", "\n\u{c}\n", "\t#\ta tab\n")) == "accepted"
+}
+
 test "refuses a count that's out of range" {
   count = each("0", "-1", "2.5", "4294967296", "99999999999999999999")
   expect refusal("fleet 5", "fleet {count}")
