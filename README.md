@@ -35,7 +35,8 @@ That prints:
 
 With no file, or `-`, it reads standard input. `--exact` adds the results as fractions. It exits with
 0 after any report, 1 if the plan is refused, 2 if the command line is wrong or the plan can't be
-read, and 3 if output was lost.
+read, and 3 if the report couldn't be written. A closed pipe ends it with 141, and running out of
+memory with 102.
 
 ## The plan
 Lines may come in any order, and `#` begins a comment. [examples/depot.plan](examples/depot.plan) is a
@@ -57,10 +58,12 @@ the road. If it has `unlimited` bays, they're all driven.
 
 Time grows with the cube of the fleet. A depot with five stations and three options takes a few
 hundredths of a second for 100 trucks, 2 seconds for 1,000 and over a minute for 3,000. Unlimited
-bays off the road cost more: one such station makes that 14 seconds for 1,000 trucks.
+bays off the road cost more: one such station makes that 14 seconds for 1,000 trucks, and over a
+minute for 2,000. So do more stations and longer numbers: 1,000 trucks at 20 stations take about 15
+seconds, and shares with 15 decimals take ten times as long as shares with two.
 
 ## What's proved, and what's tested
-Proved, for every run that finishes:
+Proved, for every run that finishes without a panic:
 - Routing is refused for its totals exactly when the shares leaving some station don't total one.
 - The network that's solved is the plan's, given the two checks below. Each station serves as many
   trucks at once as the plan says, and its load is such that, at the plan's times and shares, as
@@ -91,7 +94,7 @@ rely on the claims of the standard library and its big integers. These are only 
 - That Gordon and Newell's weights give the long-run chances. That's their theorem.
 - Putting each result in its place in the report, and naming the bottleneck and the recommendation.
 - The printed target, costs, totals and busy bays, the fractions of `--exact`, and the exit codes.
-- That a run finishes.
+- That a run finishes, and doesn't panic.
 
 The tests solve small random plans independently, as a Markov chain in exact arithmetic, and compare
 every line of the report with that. Their targets are at an availability, or a hair to either side.
