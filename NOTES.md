@@ -1,47 +1,54 @@
 # Notes
 
 ## Open questions
-- **Do spare trucks wear out while they wait?** SPEC.md doesn't say, so the planner does. With as
-  many bays on the road as trucks are promised, spares stand by and don't wear. With unlimited bays,
-  every truck on the road is driven. It matters: in the example, it changes the recommendation from
-  205,000 to 290,000.
-- **What is availability?** It's taken to be the long-run share of time in which at least the
-  promised number of trucks is on the road, and not the average share of trucks that work.
-- **Can the road be the bottleneck?** No. Its bays are meant to be full, so the bottleneck is the
-  busiest of the other stations.
-- **Can listed options be combined?** No. They're alternatives, and a planner who wants both trucks
-  and bays lists that as one more option. So "no listed option meets the target" may be printed when
-  two of them together would.
-- **Can a station with unlimited bays be the bottleneck?** No, even if most of the trucks that are
-  off the road wait there, so a station that's mostly idle may be named. The alternative is to name
-  the one that holds the most trucks.
-- **Should a road with fewer bays than the promise be refused if an option adds them?** It is, since
-  it's likely a slip. The alternative is to report that it always falls short, and price the options,
-  as for a fleet that's too small.
-- **How large a fleet has to be solved?** SPEC.md gives no size, so none is refused, and README.md
-  gives the times. Some thousands of trucks take minutes, and a slip such as `fleet 240000` takes
-  gigabytes within seconds. The alternatives are a limit, or a quicker convolution with new proofs.
+- **Does a cheap listed option count as a cheap answer, for speed?** No. The table ends with the best
+  mix even if an option is cheaper, so the time goes by how many mixes cost no more than that one.
 
 ## Rules that must always hold
 1. The expected numbers of trucks at all stations add up to exactly my fleet, also as printed.
 2. If the shares leaving a station don't total exactly one, my plan is refused.
-3. An expansion that's recommended to me meets my availability target.
-4. No cheaper option that I listed meets the target, and I'm told that none does only if none does.
+3. What's recommended to me meets my availability target.
+4. No cheaper listed option or mix within my limits meets the target, and I'm told that nothing
+   meets it only if nothing does.
 5. The chance of falling short counts every distribution of my fleet at its true weight, and
    rounding never makes it look smaller or changes a verdict.
 6. The bottleneck that I'm shown is the station off the road whose bays are busiest.
+7. A mix that I'm shown is within my limits, costs exactly what my prices add up to, and has the
+   availability that it would have as a listed option.
 
 ## Other rules
+- The road's bays decide whether spares wear. Trucks beyond its bays stand by, and don't.
+- Availability is the long-run share of time in which at least the promised number of trucks is on
+  the road.
+- Neither the road nor a station with unlimited bays is ever the bottleneck.
+- Listed options are alternatives. They're never combined with each other, or with a mix.
+- A road with fewer bays than the promise is refused, even if an option adds them.
+- A fleet may be as large as any other count.
 - An availability that equals the target meets it.
-- A fleet that already meets the target is told to buy nothing, even if an option is free.
-- Among options of equal cost, the one with the most availability wins, and then the first listed.
+- A fleet that already meets the target is told to buy nothing, even if an option or a mix is free,
+  and is shown no mixes.
+- The recommendation is the cheapest listed option or mix that meets the target. At equal cost, more
+  availability wins, then an option over a mix, and then the first listed or ranked.
+- A mix buys from none up to the limit of each priced thing, and at least one thing in all. A setup
+  is paid once if any of its thing is bought.
+- Mixes are ranked by lower cost, then more availability, then fewer trucks, then fewer bays, in the
+  order of the `station` lines. The best mix is the first that meets the target or, if none does,
+  the first with the most availability.
+- The table of mixes ends with the best, even if an option is cheaper or the mix gains nothing. A mix
+  that's ranked before it has a row if its exact chance of falling short is at most nine tenths of
+  the row above's, or for the first row, of the present fleet's. `--exact` has the same rows, after
+  the options.
+- A price is refused if it repeats a thing, has a limit that isn't from 1 to 500, or is for the road,
+  an unknown station or one with unlimited bays. Its amounts are written as costs are.
+- A plan is refused if its limits allow more than 20,000 mixes, or if a mix would cost more than a
+  cost can be, even if the fleet already meets the target.
 - The chance of falling short is printed rounded up and the availability rounded down, so 0.0000%
   means never. Verdicts use the exact values.
 - Expected trucks are printed to thousandths that add up to the fleet, so two like stations may
   differ by 0.001.
 - How busy the bays are is printed to the nearest tenth of a percent, with a half rounded up.
-- The road is printed first, and then the stations in the plan's order. The table has the options
-  from the cheapest to the dearest, and `--exact` has them in the plan's order.
+- The road is printed first, and then the stations in the plan's order. The options' table goes from
+  the cheapest to the dearest, and `--exact` has them in the plan's order.
 - Stations that tie as the bottleneck are all named.
 - A plan is refused unless trucks can get from every station to every other.
 - A route or a station that's listed twice is refused, and so is an option that adds nothing, or
