@@ -10,8 +10,18 @@ pub data Station { name: Text, bays: Bays, minutes: Ratio } where not minutes.is
 
 pub type Money = Decimal(2)
 
-// One of the listed expansions. `bays` has the extra bays for each of the plan's stations.
+// An expansion: a listed one, or a mix. `bays` has the extra bays for each of the plan's stations.
 pub data Option { cost: Money, trucks: Size, bays: List<Size> }
+
+pub const max_limit = 500
+
+// Up to `limit` of a thing may be bought at `unit` each, and `setup` is paid once if any are.
+pub data Price { unit: Money, setup: Money, limit: Size } where limit <= max_limit
+
+pub const not_for_sale = Price { unit: 0, setup: 0, limit: 0 }
+
+// `bays` has a price for each of the plan's stations.
+pub data Prices { trucks: Price, bays: List<Price> }
 
 // The first station is the road, where `promise` trucks should be for at least the `target` share
 // of the time.
@@ -22,6 +32,7 @@ pub data Plan {
   stations: List<Station>,
   routing: Routing,
   options: List<Option> = [],
+  prices: Prices? = none,
 } where stations.size > 0, routing.shares.size == stations.size
 
 pub spec fn has_gained(before: Station, after: Station, extra_bays: Int) -> Bool {

@@ -1,7 +1,7 @@
 // Reads a plan from text. README.md describes the format.
 import ./convolution { Count }
 import ./numbers
-import ./plan { Bays, Money, Option, Plan, Station }
+import ./plan { Bays, Money, Option, Plan, Price, Prices, Station, max_limit, not_for_sale }
 import ./ratio { Ratio }
 import ./routing { Routing }
 
@@ -15,6 +15,7 @@ table Keyword | form: Str {
   station     | "station NAME bays COUNT time DURATION"
   route       | "route FROM -> TO SHARE"
   option      | "option cost AMOUNT [trucks +COUNT] [STATION +BAYS]..."
+  price       | "price trucks|STATION AMOUNT up to LIMIT [setup AMOUNT]"
 }
 
 table TimeUnit | minutes: Size {
@@ -56,7 +57,7 @@ pub fn parse(text: Str) -> Plan {
   stations.insert(0, road_station)
   routing = read_routing(lines, stations)
   options = lines.filter(line => line.keyword == :option).map(line => read_option(line, stations))
-  Plan { fleet, promise, target, stations, routing, options }
+  Plan { fleet, promise, target, stations, routing, options, prices: read_prices(lines, stations) }
 }
 
 fn split_lines(text: Str) -> List<Line> {
@@ -165,15 +166,51 @@ fn read_option(line: Line, stations: [Station]) -> Option {
   option
 }
 
+fn read_prices(lines: [Line], stations: [Station]) -> Prices? {
+  var prices = Prices { trucks: not_for_sale, bays: List.filled(stations.size, not_for_sale) }
+  var named = Set<Text>()
+  for line in lines.filter(line => line.keyword == :price) {
+    (name, price) = read_price(line)
+    if named.has(name) { fail line.refusal("there's already a price for {name}") }
+    named.add(name)
+
+    if name == "trucks" {
+      prices.trucks = price
+    } else {
+      at = line.position(stations, name)
+      if at == 0 {
+        fail line.refusal("{name} is where trucks work, so its bays can't be priced")
+      }
+
+      if stations[at].bays is :unlimited { fail line.refusal("{name} already has unlimited bays") }
+      prices.bays[at] = price
+    }
+  }
+
+  if named.is_empty() { return none }
+  prices
+}
+
+fn read_price(line: Line) -> (Text, Price) {
+  [name, amount, "up", "to", limit, ..] = line.values else fail line.malformed()
+  setup: Money = match line.values[5..] {
+    [] => 0
+    ["setup", once] => line.cost(once)
+    else => fail line.malformed()
+  }
+
+  (name, Price { unit: line.cost(amount), setup, limit: line.count(limit, most: max_limit) })
+}
+
 fn Line.position(self, stations: [Station], name: Str) -> Size {
   stations.find_where(station => station.name == name)
     else fail @refusal("no station is named {name}")
 }
 
 // Counts fit in 32 bits so that their sums can't overflow. No computer could weigh a larger fleet.
-fn Line.count(self, word: Str) -> Count {
-  if word.to_int() is some(count) and 1 <= count <= u32.max_value() { return count }
-  fail @refusal("`{word}` isn't a whole number from 1 to {u32.max_value()}")
+fn Line.count(self, word: Str, most: Size = u32.max_value()) -> Count {
+  if word.to_int() is some(count) and 1 <= count <= most { return count }
+  fail @refusal("`{word}` isn't a whole number from 1 to {most}")
 }
 
 // `Money.read` alone would take a sign, an exponent, and 290.000 for 290.

@@ -75,7 +75,7 @@ test "refuses lines that are missing, repeated or malformed" {
   expect refusal("fleet 5", "") == "the plan needs a line `fleet TRUCKS`"
   expect refusal("fleet 5", "fleet 5\nfleet 6") == "2: the fleet was already given on line 1"
   expect refusal("fleet", "feet")
-    == "1: `feet` isn't one of fleet, promise, target, station, route, option"
+    == "1: `feet` isn't one of fleet, promise, target, station, route, option, price"
   expect refusal("3 on road", "3") == "2: expected `promise TRUCKS on STATION`"
   expect refusal("3 on road", "3 on street") == "2: no station is named street"
   expect refusal("station road", "station shop") == "5: there's already a station named shop"
@@ -147,6 +147,49 @@ test "refuses an option that makes no sense" {
   expect refusal("shop +1", "wash +1") == "9: no station is named wash"
   expect refusal("station shop", "station trucks")
     == "4: a station can't be named trucks, since options use that word"
+}
+
+// Why the sample is refused with more lines, from line 10 on.
+fn refusal_with(lines: Str) -> Text { refusal("trucks +2", "trucks +2\n{lines}") }
+
+test "reads prices, with or without a setup" {
+  expect parse(sample).prices is none
+  expect parse("price shop 0.5 up to 500 setup 40\n{sample}\nprice trucks 85000 up to 1").prices
+    == Prices {
+      trucks: Price { unit: 85000, setup: 0, limit: 1 },
+      bays: [not_for_sale, Price { unit: 0.50, setup: 40, limit: 500 }],
+    }
+}
+
+test "refuses a malformed price" {
+  rest = each("", "5", "5 up to", "5 upto 2", "5 up to 2 9", "5 up to 2 setup", "5 setup 1 up to 2")
+  malformed = "10: expected `price trucks|STATION AMOUNT up to LIMIT [setup AMOUNT]`"
+  expect refusal_with("price shop {rest}") == malformed
+  expect refusal_with("price shop 5 up to 2 setup 1 setup 1") == malformed
+}
+
+test "refuses a price or a setup that isn't written as a cost" {
+  cost = each("-1", "+1", "85.000", "85,000", "29e3", "92233720368547758.08")
+  expect refusal_with(each("price trucks {cost} up to 1", "price shop 1 up to 1 setup {cost}"))
+    == "10: `{cost}` isn't a cost, such as 60000 or 1250.50"
+}
+
+test "refuses a limit that's out of range" {
+  limit = each("0", "-1", "501", "2.5", "unlimited", "99999999999999999999")
+  expect refusal_with("price trucks 1 up to {limit}")
+    == "10: `{limit}` isn't a whole number from 1 to 500"
+}
+
+test "refuses a price for a thing that has one, or can't be bought" {
+  thing = each("trucks", "shop")
+  expect refusal_with("price {thing} 1 up to 1\nprice {thing} 1 up to 1")
+    == "11: there's already a price for {thing}"
+  expect refusal_with("price wash 1 up to 1") == "10: no station is named wash"
+  expect refusal("unlimited time 2d", "{each("3", "unlimited")} time 2d\nprice road 1 up to 1")
+    == "6: road is where trucks work, so its bays can't be priced"
+  yard = "station yard bays unlimited time 1h\nroute road -> yard 1\nroute yard -> shop 1"
+  expect refusal("route road -> shop 1", "{yard}\nprice yard 1 up to 1")
+    == "9: yard already has unlimited bays"
 }
 
 data Amount { thousands: u16, ones: Ones, cents: Cents? }
