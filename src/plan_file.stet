@@ -2,7 +2,8 @@
 import ./convolution { Count }
 import ./numbers
 import ./plan { Bays, Money, Option, Plan, Price, Prices, Station, max_limit, not_for_sale }
-import ./ratio { Ratio }
+import ./pricing { max_mixes }
+import ./ratio { Ratio, nat }
 import ./routing { Routing }
 
 // Why a plan can't be used. There's no line if something is missing.
@@ -188,7 +189,22 @@ fn read_prices(lines: [Line], stations: [Station]) -> Prices? {
   }
 
   if named.is_empty() { return none }
+  check_mixes(prices)
   prices
+}
+
+fn check_mixes(prices: Prices) {
+  count = pricing.mix_count(prices)
+  if count.compare(nat(max_mixes)) > 0 {
+    allowed = count.decimal().with_commas()
+    message = "the limits allow {allowed} mixes, which is more than {max_mixes.with_commas()}"
+    fail Refusal { line: none, message }
+  }
+
+  if pricing.highest_cost(prices) is none {
+    most = Money.units(Int.max_value()).text().with_commas()
+    fail Refusal { line: none, message: "the dearest mix would cost more than {most}" }
+  }
 }
 
 fn read_price(line: Line) -> (Text, Price) {

@@ -192,6 +192,46 @@ test "refuses a price for a thing that has one, or can't be bought" {
     == "9: yard already has unlimited bays"
 }
 
+// Why a ring of stations is refused, if each that's off the road is priced up to its limit.
+fn refusal_of_limits(limits: [Int]) -> Text {
+  var text = "fleet 1\npromise 1 on s0\ntarget 0\n"
+  for at in 0..=limits.size {
+    text.add("station s{at} bays 1 time 1h\nroute s{at} -> s{(at + 1) % (limits.size + 1)} 1\n")
+    if at > 0 { text.add("price s{at} 1 up to {limits[at - 1]}\n") }
+  }
+
+  refusal(sample, text)
+}
+
+test "accepts 20,000 mixes, and says how many there are if there are more" {
+  expect refusal_of_limits([112, 58, 2]) == "accepted"
+  expect refusal_of_limits([136, 72, 1])
+    == "the limits allow 20,001 mixes, which is more than 20,000"
+  expect refusal_with("price trucks 1 up to 500\nprice shop 1 up to 39")
+    == "the limits allow 20,039 mixes, which is more than 20,000"
+
+  // 256 to the power 8 is 0 in 64 bits.
+  expect refusal_of_limits(List.filled(8, 255))
+    == "the limits allow 18,446,744,073,709,551,615 mixes, which is more than 20,000"
+}
+
+test "accepts a mix that costs as much as a cost can, and not a cent more" {
+  expect refusal_with(
+    each(
+      "price trucks 92233720368547758.07 up to 1",
+      "price trucks 46116860184273879.03 up to 2 setup 0.01",
+      "price trucks 92233720368547758 up to 1\nprice shop 0.01 up to 7",
+    )
+  ) == "accepted"
+  expect refusal_with(
+    each(
+      "price trucks 46116860184273879.04 up to 2",
+      "price shop 46116860184273879.03 up to 2 setup 0.02",
+      "price trucks 92233720368547758 up to 1\nprice shop 0.01 up to 8",
+    )
+  ) == "the dearest mix would cost more than 92,233,720,368,547,758.07"
+}
+
 data Amount { thousands: u16, ones: Ones, cents: Cents? }
 type Ones = Int where 0 <= it <= 999
 type Cents = Int where 0 <= it <= 99
