@@ -1,12 +1,11 @@
 // Which of the listed expansions to buy.
 import ./circulation
+import ./outcome { Outcome, assess }
 import ./plan { Plan }
-import ./ratio { Ratio, is_less }
+import ./ratio { is_less }
 
 // `buy` holds a position in the plan's options.
 pub type Verdict = already_met | buy(Size) | out_of_reach
-
-pub data Outcome { availability: Ratio, meets_target: Bool }
 
 // The outcome as things stand, and with each of the plan's options.
 pub data Advice { current: Outcome, with_options: List<Outcome>, verdict: Verdict }
@@ -71,11 +70,6 @@ pub fn advise(plan: Plan) -> Advice {
   }
 
   Advice { current, with_options, verdict }
-}
-
-fn assess(plan: Plan) -> Outcome {
-  availability = circulation.availability(plan)
-  Outcome { availability, meets_target: not availability.is_below(plan.target) }
 }
 
 // The cheapest option that meets the target. Among equal costs it's the one with the most

@@ -1,9 +1,10 @@
 // The report that the planner reads.
 import big { Nat }
 import unicode
-import ./advice { Advice, Outcome }
+import ./advice { Advice }
 import ./circulation { Circulation }
 import ./numbers
+import ./outcome { Outcome }
 import ./plan { Option, Plan }
 import ./ratio { Ratio, nat }
 

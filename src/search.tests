@@ -1,0 +1,67 @@
+import ./plan_file
+
+// Each row's cost, spare trucks and extra bays.
+fn rows(text: Str) -> List<Text> {
+  plan = plan_file.parse(text)
+  mixes_to_show(plan, plan.prices else panic("it has prices"), assess(plan))
+    .map(mix => "{mix.option.cost}: {mix.option.trucks} {mix.option.bays}")
+}
+
+// The shop and the wash are alike, so a bay at either gives 128/179. A spare gives 88/109.
+fn twin_rows(target: Str, prices: [Str]) -> List<Text> {
+  rows("""
+    fleet 3
+    promise 2 on road
+    target {target}
+    station shop bays 1 time 1d
+    station road bays 2 time 4d
+    station wash bays 1 time 1d
+    route road -> shop 1
+    route shop -> wash 1
+    route wash -> road 1
+    {prices.map(price => "price {price}").join("\n")}
+    """)
+}
+
+test "the cheapest mix that meets the target is the best, even if it only equals it" {
+  prices = ["trucks 5 up to 1", "shop 4.99 up to 1"]
+  expect twin_rows("128/179", prices) == ["4.99: 0 [0, 1, 0]"]
+  expect twin_rows("72%", prices) == ["4.99: 0 [0, 1, 0]", "5.00: 1 [0, 0, 0]"]
+}
+
+test "equal costs go to more availability, and then to fewer bays in the stations' order" {
+  expect twin_rows("70%", ["trucks 5 up to 1", "shop 5 up to 1"]) == ["5.00: 1 [0, 0, 0]"]
+  expect twin_rows("70%", ["wash 5 up to 1", "shop 5 up to 1"]) == ["5.00: 0 [0, 0, 1]"]
+  expect twin_rows("70%", ["shop 5 up to 1", "wash 5 up to 1"]) == ["5.00: 0 [0, 0, 1]"]
+}
+
+test "bays that no truck could use aren't bought, even if they're free or nothing meets the target" {
+  expect twin_rows(each("70%", "100%"), ["shop 0 up to 500"]) == ["0.00: 0 [0, 2, 0]"]
+  expect twin_rows("100%", ["shop 1 up to 500"]) == ["1.00: 0 [0, 1, 0]", "2.00: 0 [0, 2, 0]"]
+}
+
+// Every truck is driven and has a bay, so each spare multiplies the chance of falling short by the
+// share of its time that a truck is in the shop.
+fn spare_rows(shop_time: Str, promise: Int) -> List<Text> {
+  rows("""
+    fleet 1
+    promise {promise} on road
+    target 100%
+    station road bays unlimited time 1d
+    station shop bays unlimited time {shop_time}
+    route road -> shop 1
+    route shop -> road 1
+    price trucks 1 up to 5
+    """)
+    .map(row => row.cut('.').0)
+}
+
+test "a row takes exactly nine tenths of the row above's chance, and the best always has one" {
+  expect spare_rows("9d", promise: 1) == ["1", "2", "3", "4", "5"]
+  expect spare_rows("9.00000000000000000001d", promise: 1) == ["2", "4", "5"]
+  expect spare_rows("99d", promise: 1) == ["5"]
+}
+
+test "if no mix gains anything, the first is the best" {
+  expect spare_rows("1d", promise: 7) == ["1"]
+}
