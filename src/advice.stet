@@ -1,14 +1,21 @@
-// Which of the listed expansions to buy.
+// Which listed option or mix to buy.
 import ./circulation
 import ./outcome { Outcome, assess }
-import ./plan { Plan }
+import ./plan { Money, Plan }
 import ./ratio { is_less }
+import ./search { Mix }
 
-// `buy` holds a position in the plan's options.
-pub type Verdict = already_met | buy(Size) | out_of_reach
+// `buy` holds a position in the plan's options, and `buy_mix` one in the advice's mixes.
+pub type Verdict = already_met | buy(Size) | buy_mix(Size) | out_of_reach
 
-// The outcome as things stand, and with each of the plan's options.
-pub data Advice { current: Outcome, with_options: List<Outcome>, verdict: Verdict }
+// The outcome as things stand, and with each of the plan's options. `mixes` has those that
+// are shown, and ends with the best.
+pub data Advice {
+  current: Outcome,
+  with_options: List<Outcome>,
+  mixes: List<Mix>,
+  verdict: Verdict,
+}
 
 // Whether one option wins over another of the same cost: by more availability, or else by coming
 // first.
@@ -61,15 +68,29 @@ pub fn advise(plan: Plan) -> Advice {
 
   current = assess(plan)
   with_options = plan.options.map(option => assess(plan.expanded(option)))
-  verdict: Verdict = if current.meets_target {
-    :already_met
-  } else if cheapest(plan, with_options) is some(chosen) {
-    :buy(chosen)
-  } else {
-    :out_of_reach
+  if current.meets_target {
+    return Advice { current, with_options, mixes: [], verdict: :already_met }
   }
 
-  Advice { current, with_options, verdict }
+  mixes = plan.prices.map(prices => search.mixes_to_show(plan, prices, current)) else []
+  Advice { current, with_options, mixes, verdict: choose(plan, with_options, mixes) }
+}
+
+// The better of the cheapest option and the best mix that meet the target. The option wins a tie.
+fn choose(plan: Plan, outcomes: [Outcome], mixes: [Mix]) -> Verdict {
+  listed = cheapest(plan, outcomes)
+  if mixes.last() is some(mix) and mix.outcome.meets_target {
+    at = listed else return :buy_mix(mixes.size - 1)
+    if is_better(mix.option.cost, mix.outcome, plan.options[at].cost, outcomes[at]) {
+      return :buy_mix(mixes.size - 1)
+    }
+  }
+
+  if listed is some(chosen) { :buy(chosen) } else { :out_of_reach }
+}
+
+fn is_better(cost: Money, outcome: Outcome, rival_cost: Money, rival: Outcome) -> Bool {
+  cost < rival_cost or (cost == rival_cost and rival.availability.is_below(outcome.availability))
 }
 
 // The cheapest option that meets the target. Among equal costs it's the one with the most
@@ -111,12 +132,9 @@ fn cheapest(plan: Plan, outcomes: [Outcome]) -> Size? {
     }
 
     if not outcomes[at].meets_target { continue }
-    if best is some(rival) {
-      rival_cost = plan.options[rival].cost
-      is_better = option.cost < rival_cost
-        or (option.cost == rival_cost
-          and outcomes[rival].availability.is_below(outcomes[at].availability))
-      if not is_better { continue }
+    if best is some(rival)
+        and not is_better(option.cost, outcomes[at], plan.options[rival].cost, outcomes[rival]) {
+      continue
     }
 
     best = at

@@ -43,3 +43,20 @@ test "options are never combined, and there may be none" {
 test "a free option isn't recommended if nothing is needed" {
   expect verdict("90%", ["0 trucks +1"]) == :already_met
 }
+
+// What's recommended from one listed option and one price, for a target that a spare meets.
+fn verdict_with(option: Str, price: Str) -> Verdict { verdict("99%", ["{option}\nprice {price}"]) }
+
+test "an option and a mix go by cost, then by availability, and then the option wins" {
+  expect verdict_with("5.01 trucks +2", "trucks 5 up to 3") == :buy_mix(0)
+  expect verdict_with("4.99 trucks +1", "trucks 0 up to 3 setup 5") == :buy(0)
+  expect verdict_with("5 trucks +1", "trucks 0 up to 3 setup 5") == :buy_mix(0)
+  expect verdict_with("5 trucks +2", "trucks 5 up to 3") == :buy(0)
+  expect verdict_with("5 trucks +1", "trucks 5 up to 3") == :buy(0)
+}
+
+test "an option or a mix that misses the target loses, and they never join" {
+  expect verdict_with("1 shop +1", "trucks 5 up to 3") == :buy_mix(0)
+  expect verdict_with("5 trucks +1", "shop 1 up to 3") == :buy(0)
+  expect verdict("99.5%", ["1 trucks +1\nprice shop 1 up to 3"]) == :out_of_reach
+}

@@ -15,7 +15,7 @@ pub fn write(plan: Plan, with_fractions: Bool) -> Text {
     promise_section(plan, advised.current),
     station_table(plan, found),
     bottleneck_line(plan, found),
-    "{option_table(plan, advised)}{recommendation(plan, advised)}\n",
+    "{option_table(plan, advised)}{mix_table(plan, advised)}{recommendation(plan, advised)}\n",
   ]
 
   if with_fractions { sections.push(exact_section(plan, found, advised)) }
@@ -157,28 +157,39 @@ fn option_row(plan: Plan, option: Option, outcome: Outcome) -> List<Text> {
   ]
 }
 
-// The options from the cheapest to the dearest, and then a blank line.
+// A table and then a blank line, or nothing if there are no rows.
+fn expansion_table(heading: Str, rows: [List<Text>]) -> Text {
+  if rows.is_empty() { return "" }
+
+  headings: List<List<Text>> = [[heading, "Cost", "Falls short", "Availability", "Target"]]
+  "{unicode.format_table(headings + rows, [:left, :right, :right, :right, :left])}\n"
+}
+
+// The options from the cheapest to the dearest.
 fn option_table(plan: Plan, advised: Advice) -> Text {
-  if plan.options.is_empty() { return "" }
+  rows = List
+    .filled_by(plan.options.size, at => at)
+    .sorted_by(at => plan.options[at].cost)
+    .map(at => option_row(plan, plan.options[at], advised.with_options[at]))
+  expansion_table("Option", rows)
+}
 
-  var rows: List<List<Text>> = [["Option", "Cost", "Falls short", "Availability", "Target"]]
-  positions = List.filled_by(plan.options.size, at => at)
-  for at in positions.sorted_by(position => plan.options[position].cost) {
-    rows.push(option_row(plan, plan.options[at], advised.with_options[at]))
-  }
-
-  "{unicode.format_table(rows, [:left, :right, :right, :right, :left])}\n"
+fn mix_table(plan: Plan, advised: Advice) -> Text {
+  expansion_table("Mix", advised.mixes.map(mix => option_row(plan, mix.option, mix.outcome)))
 }
 
 fn recommendation(plan: Plan, advised: Advice) -> Text {
   match advised.verdict {
     :already_met => "Recommended: nothing, since the fleet already meets the target"
-    :buy(at) => {
-      option = plan.options[at]
-      "Recommended: {option_text(plan, option)}, for {option.cost.text().with_commas()}"
-    }
-    :out_of_reach => "No listed option meets the target"
+    :buy(at) => purchase_line(plan, plan.options[at])
+    :buy_mix(at) => purchase_line(plan, advised.mixes[at].option)
+    :out_of_reach if plan.prices is none => "No listed option meets the target"
+    :out_of_reach => "No listed option or priced mix meets the target"
   }
+}
+
+fn purchase_line(plan: Plan, option: Option) -> Text {
+  "Recommended: {option_text(plan, option)}, for {option.cost.text().with_commas()}"
 }
 
 // These may run to thousands of digits, so they aren't put in columns.
@@ -190,10 +201,13 @@ fn exact_section(plan: Plan, found: Circulation, advised: Advice) -> Text {
     text.add("Exact expected trucks at {station.name}: {trucks.fraction_text()}\n")
   }
 
-  for at, option in plan.options {
-    chance = advised.with_options[at].availability.complement().fraction_text()
-    text.add("Exact chance of falling short with {option_text(plan, option)}: {chance}\n")
-  }
+  for at, option in plan.options { text.add(exact_line(plan, option, advised.with_options[at])) }
+  for mix in advised.mixes { text.add(exact_line(plan, mix.option, mix.outcome)) }
 
   text
+}
+
+fn exact_line(plan: Plan, option: Option, outcome: Outcome) -> Text {
+  chance = outcome.availability.complement().fraction_text()
+  "Exact chance of falling short with {option_text(plan, option)}: {chance}\n"
 }
