@@ -1,4 +1,5 @@
 // Writes small plans as text, and compares each line of their reports with the Markov chain.
+import arrays
 import random
 import ./markov { Draft, Few, Place, State }
 import ./plan_file
@@ -6,16 +7,31 @@ import ./plan_file
 type Small = Int where 0 <= it <= 2
 type StationCount = Int where 1 <= it <= 3
 data Offer { cost: Small, trucks: Small, bays: [Small; 3] }
+type Limit = Int where 1 <= it <= 2
+data Quote { unit: Small, setup: Small, limit: Limit }
 
-// The target is the availability with one of the offers, or with none, so that ties are common.
+// The target is the availability with an offer or a mix, or with none, so that ties are common.
 type Nudge = below | equal | above
 
-data Depot { places: List<Place>, fleet: Int, promise: Int, offers: List<Offer> }
+// `quotes` has the prices of trucks, and of bays at the shop and the wash.
+data Depot {
+  places: List<Place>,
+  fleet: Int,
+  promise: Int,
+  offers: List<Offer>,
+  quotes: [Quote?; 3],
+}
 
 const names = ["road", "shop", "wash"]
 
 // Mends the few things that a plan would be refused for.
-fn Depot.new(drafts: [Draft], fleet: Int, promise: Int, offers: [Offer?]) -> Depot {
+fn Depot.new(
+  drafts: [Draft],
+  fleet: Int,
+  promise: Int,
+  offers: [Offer?],
+  quotes: [Quote?; 3],
+) -> Depot {
   places = markov.places_from(drafts)
   var listed = List<Offer>()
   for drawn in offers {
@@ -27,7 +43,18 @@ fn Depot.new(drafts: [Draft], fleet: Int, promise: Int, offers: [Offer?]) -> Dep
     if offer.trucks + offer.bays.sum() > 0 { listed.push(offer) }
   }
 
-  Depot { places, fleet, promise: min(promise, places[0].bays else promise), offers: listed }
+  var priced = quotes
+  for at in 1..3 {
+    if at >= places.size or places[at].bays is none { priced[at] = none }
+  }
+
+  Depot {
+    places,
+    fleet,
+    promise: min(promise, places[0].bays else promise),
+    offers: listed,
+    quotes: priced,
+  }
 }
 
 // The same time or share is spelled in several ways, and the stations come in any order.
@@ -49,6 +76,12 @@ fn Depot.text(self, target: Ratio, seed: u64) -> Text {
         lines.push("route {names[from]} -> {names[to]} {shares[rng.below(2)]}")
       }
     }
+  }
+
+  for at, thing in ["trucks", "shop", "wash"] {
+    quote = @quotes[at] else continue
+    setup = if quote.setup > 0 or rng.below(2) == 0 { " setup {quote.setup}" } else { "" }
+    lines.push("price {thing} {quote.unit} up to {quote.limit}{setup}")
   }
 
   rng.shuffle(edit lines)
@@ -123,42 +156,84 @@ fn percent(millionths: Int) -> Text { "{millionths / 10_000}.{(millionths % 10_0
 fn Chances.kept_text(self) -> Text { percent(floor(@kept, 1_000_000)) }
 fn Chances.short_text(self) -> Text { percent(1_000_000 - floor(@kept, 1_000_000)) }
 
-fn Depot.option_lines(
-  self,
-  order: [Int],
-  now: Chances,
-  offered: [Chances],
-  target: Ratio,
-) -> List<Text> {
-  var lines = List<Text>(), meeting = List<Int>()
-  if not @offers.is_empty() { lines.push("Option Cost Falls short Availability Target") }
-  for cost in 0..=2 {
-    for at, offer in @offers {
-      if offer.cost != cost { continue }
-      chances = offered[at]
-      is_met = not chances.kept.is_below(target)
-      verdict = if is_met { "met" } else { "missed" }
-      lines.push(
-        "{offer.name(order)} {cost}.00 {chances.short_text()} {chances.kept_text()} {verdict}"
-      )
-      if is_met { meeting.push(at) }
+// An offer or a mix, solved. A mix's `offer` only says what it adds.
+data Row { offer: Offer, cost: Int, chances: Chances }
+
+fn Row.meets(self, target: Ratio) -> Bool { not @chances.kept.is_below(target) }
+
+// Every mix is solved, and then they're ranked.
+fn Depot.ranked_mixes(self, order: [Int]) -> List<Row> {
+  limits = @quotes.map(quote => quote?.limit else 0)
+  var mixes = List<Row>()
+  for trucks in 0..=limits[0] {
+    for shop in 0..=limits[1] {
+      for wash in 0..=limits[2] {
+        if trucks + shop + wash == 0 { continue }
+        var cost = 0
+        for at, count in [trucks, shop, wash] {
+          if count > 0 and @quotes[at] is some(quote) { cost += count * quote.unit + quote.setup }
+        }
+
+        offer = Offer { cost: 0, trucks, bays: [0, shop, wash] }
+        mixes.push(Row { offer, cost, chances: @chances(offer) })
+      }
     }
   }
 
-  cheapest = meeting.filter(at => @offers[at].cost == @offers[meeting[0]].cost)
-  best =
-    cheapest.filter(at => not cheapest.any(other => offered[at].kept.is_below(offered[other].kept)))
-  lines.push(
-    if not now.kept.is_below(target) {
-      "Recommended: nothing, since the fleet already meets the target"
-    } else if best.first() is some(at) {
-      "Recommended: {@offers[at].name(order)}, for {@offers[at].cost}.00"
-    } else {
-      "No listed option meets the target"
-    }
+  mixes.sorted_by(
+    mix => (
+      mix.cost,
+      mixes.count(other => mix.chances.kept.is_below(other.chances.kept)),
+      mix.offer.trucks,
+      order.map(at => mix.offer.bays[at]),
+    )
   )
+}
+
+fn shown_mixes(ranked: [Row], now: Chances, target: Ratio) -> List<Row> {
+  if ranked.is_empty() or not now.kept.is_below(target) { return [] }
+  most = ranked.find_where(
+    mix => not ranked.any(other => mix.chances.kept.is_below(other.chances.kept))
+  ) else panic("some mix has the most")
+  best = ranked.find_where(mix => mix.meets(target)) else most
+
+  var shown = List<Row>(), above = now.short
+  for mix in ranked[..best] {
+    if above.mul(Ratio(9)).is_below(mix.chances.short.mul(Ratio(10))) { continue }
+    shown.push(mix)
+    above = mix.chances.short
+  }
+
+  shown + [ranked[best]]
+}
+
+fn table_lines(heading: Str, rows: [Row], order: [Int], target: Ratio) -> List<Text> {
+  var lines = List<Text>()
+  if not rows.is_empty() { lines.push("{heading} Cost Falls short Availability Target") }
+  for row in rows {
+    chances = "{row.chances.short_text()} {row.chances.kept_text()}"
+    verdict = if row.meets(target) { "met" } else { "missed" }
+    lines.push("{row.offer.name(order)} {row.cost}.00 {chances} {verdict}")
+  }
 
   lines
+}
+
+// `rows` has the offers as they're listed, and then all the mixes as they're ranked.
+fn Depot.advice_line(self, rows: [Row], order: [Int], now: Chances, target: Ratio) -> Text {
+  meeting = rows.filter(row => row.meets(target))
+  cheapest = meeting.filter(row => not meeting.any(other => other.cost < row.cost))
+  best =
+    cheapest.filter(row => not cheapest.any(other => row.chances.kept.is_below(other.chances.kept)))
+  if not now.kept.is_below(target) {
+    "Recommended: nothing, since the fleet already meets the target"
+  } else if best.first() is some(row) {
+    "Recommended: {row.offer.name(order)}, for {row.cost}.00"
+  } else if @quotes.all(quote => quote is none) {
+    "No listed option meets the target"
+  } else {
+    "No listed option or priced mix meets the target"
+  }
 }
 
 fn utilization(states: [State], place: Place, at: Int) -> Ratio? {
@@ -202,26 +277,56 @@ fn Depot.station_lines(self, states: [State], order: [Int], printed: [Text]) -> 
   lines + ["Total {@fleet}.000"]
 }
 
-fn Depot.exact_lines(
-  self,
-  states: [State],
-  order: [Int],
-  now: Chances,
-  offered: [Chances],
-) -> List<Text> {
+fn Depot.exact_lines(self, states: [State], order: [Int], now: Chances, rows: [Row]) -> List<Text> {
   var lines: List<Text> = ["Exact chance of falling short: {now.short.fraction_text()}"]
   for at in order {
     expected = markov.average(states, trucks => trucks[at])
     lines.push("Exact expected trucks at {names[at]}: {expected.fraction_text()}")
   }
 
-  for at, offer in @offers {
-    lines.push(
-      "Exact chance of falling short with {offer.name(order)}: {offered[at].short.fraction_text()}"
-    )
+  for row in rows {
+    chance = row.chances.short.fraction_text()
+    lines.push("Exact chance of falling short with {row.offer.name(order)}: {chance}")
   }
 
   lines
+}
+
+fn Depot.check_report(self, aim: u8, nudge: Nudge, seed: u64) {
+  // The order of the lines doesn't depend on the target.
+  draft = @text(Ratio(0), seed)
+  order = List
+    .filled_by(@places.size, at => at)
+    .sorted_by(at => if at == 0 { -1 } else { draft.find_bytes("station {names[at]}") else -1 })
+
+  states = markov.long_run(@places, @fleet)
+  now = @chances(Offer { cost: 0, trucks: 0, bays: [0, 0, 0] })
+  offered = @offers.map(offer => Row { offer, cost: offer.cost, chances: @chances(offer) })
+  ranked = @ranked_mixes(order)
+  rows = offered + ranked
+  target = nudged((rows.get(Int(aim) % (rows.size + 1))?.chances else now).kept, nudge)
+  shown = shown_mixes(ranked, now, target)
+
+  // Blank lines and the widths of columns are left to main.tests.
+  printed = write(plan_file.parse(@text(target, seed)), with_fractions: true)
+    .lines()
+    .filter(line => not line.is_empty())
+    .map(line => line.words().list().join(" "))
+
+  verdict = if now.kept.is_below(target) { "misses" } else { "meets" }
+  var expected: List<Text> = [
+    "Promise: {@promise} on road, from a fleet of {@fleet}",
+    "Chance of falling short: {now.short_text()}",
+    "Availability: {now.kept_text()}, which {verdict} the target of {numbers.share_text(target)}",
+  ]
+
+  expected += @station_lines(states, order, printed[4..])
+  expected.push(@bottleneck_line(states, order))
+  expected += table_lines("Option", offered.sorted_by(row => row.cost), order, target)
+  expected += table_lines("Mix", shown, order, target)
+  expected.push(@advice_line(rows, order, now, target))
+  expected += @exact_lines(states, order, now, offered + shown)
+  expect printed == expected
 }
 
 test "the whole report agrees with the Markov chain" (
@@ -234,33 +339,25 @@ test "the whole report agrees with the Markov chain" (
   nudge: Nudge,
   seed: u64,
 ) {
-  depot = Depot(drafts[..count], fleet, promise, offers)
-  states = markov.long_run(depot.places, fleet)
-  now = depot.chances(Offer { cost: 0, trucks: 0, bays: [0, 0, 0] })
-  offered = depot.offers.map(offer => depot.chances(offer))
-  target = nudged((offered.get(Int(aim) % (offered.size + 1)) else now).kept, nudge)
+  Depot(drafts[..count], fleet, promise, offers, [none, none, none]).check_report(aim, nudge, seed)
+}
 
-  text = depot.text(target, seed)
-  order = List
-    .filled_by(count, at => at)
-    .sorted_by(at => if at == 0 { -1 } else { text.find_bytes("station {names[at]}") else -1 })
+// The fleet is smaller here, since up to 26 mixes are solved.
+type Fleet = Int where 1 <= it <= 3
 
-  // Blank lines and the widths of columns are left to main.tests.
-  printed = write(plan_file.parse(text), with_fractions: true)
-    .lines()
-    .filter(line => not line.is_empty())
-    .map(line => line.words().list().join(" "))
-
-  verdict = if now.kept.is_below(target) { "misses" } else { "meets" }
-  var expected: List<Text> = [
-    "Promise: {depot.promise} on road, from a fleet of {fleet}",
-    "Chance of falling short: {now.short_text()}",
-    "Availability: {now.kept_text()}, which {verdict} the target of {numbers.share_text(target)}",
-  ]
-
-  expected += depot.station_lines(states, order, printed[4..])
-  expected.push(depot.bottleneck_line(states, order))
-  expected += depot.option_lines(order, now, offered, target)
-  expected += depot.exact_lines(states, order, now, offered)
-  expect printed == expected
+test "the whole report agrees with ranking every mix" (
+  drafts: [Draft; 3],
+  fleet: Fleet,
+  promise: Fleet,
+  offers: [Offer?; 2],
+  quotes: [Quote; 3],
+  is_priced: [Bool; 3],
+  aim: u8,
+  nudge: Nudge,
+  seed: u64,
+) {
+  for priced in [[true, true, true], is_priced] {
+    given = arrays.map([0, 1, 2], at => if priced[at] { some(quotes[at]) } else { none })
+    Depot(drafts, fleet, promise, offers, given).check_report(aim, nudge, seed)
+  }
 }
