@@ -1,8 +1,9 @@
 // Which listed option or mix to buy.
 import ./circulation
 import ./outcome { Outcome, assess }
-import ./plan { Money, Plan }
-import ./ratio { is_less }
+import ./plan { Money, Option, Plan }
+import ./pricing { is_mix }
+import ./ratio { Ratio, is_less }
 import ./search { Mix }
 
 // `buy` holds a position in the plan's options, and `buy_mix` one in the advice's mixes.
@@ -27,6 +28,18 @@ pub spec fn wins_tie(outcomes: [Outcome], winner: Int, loser: Int) -> Bool {
     or (winner <= loser and not is_less(won.availability, lost.availability))
 }
 
+// Whether the rival would be a better buy than what was chosen.
+pub spec fn undercuts(
+  rival_cost: Money,
+  rival: Ratio,
+  cost: Money,
+  chosen: Ratio,
+  target: Ratio,
+) -> Bool {
+  not is_less(rival, target)
+    and (rival_cost < cost or (rival_cost == cost and is_less(chosen, rival)))
+}
+
 pub fn advise(plan: Plan) -> Advice {
   claim result.current.availability == circulation.availability(plan)
   claim result.with_options.size == plan.options.size
@@ -43,7 +56,7 @@ pub fn advise(plan: Plan) -> Advice {
   // Nothing is bought exactly when the fleet already meets the target.
   claim (result.verdict is :already_met) == result.current.meets_target
 
-  // A recommended expansion meets the target, and no cheaper listed option does.
+  // A recommended option meets the target, and no cheaper listed option does.
   claim if result.verdict is :buy(chosen) {
     chosen < plan.options.size
       and result.with_options[chosen].meets_target
@@ -66,6 +79,55 @@ pub fn advise(plan: Plan) -> Advice {
     every outcome in result.with_options { not outcome.meets_target }
   }
 
+  // A mix that's shown is within the limits, costs what the prices add up to, and is judged as a
+  // listed option would be.
+  claim every mix in result.mixes {
+    plan.prices is some(prices)
+      and is_mix(mix.option, prices)
+      and mix.outcome.availability == circulation.availability(plan.expanded(mix.option))
+      and mix.outcome.meets_target == not is_less(mix.outcome.availability, plan.target)
+  }
+
+  // A recommended mix meets the target. Every listed option that does is dearer, or costs the same
+  // and has less availability.
+  claim if result.verdict is :buy_mix(chosen) {
+    result.mixes.get(chosen) is some(mix)
+      and mix.outcome.meets_target
+      and every at, option in plan.options {
+        if result.with_options[at].meets_target {
+          mix.option.cost < option.cost
+            or (mix.option.cost == option.cost
+              and is_less(result.with_options[at].availability, mix.outcome.availability))
+        }
+      }
+  }
+
+  // No mix within the limits is a better buy than what's recommended, and the planner is never
+  // turned away while one would do.
+  claim every rival: Option {
+    if plan.prices is some(prices) and is_mix(rival, prices) {
+      availability = circulation.availability(plan.expanded(rival))
+      match result.verdict {
+        :already_met => true
+        :buy(at) => not undercuts(
+          rival.cost,
+          availability,
+          plan.options[at].cost,
+          result.with_options[at].availability,
+          plan.target,
+        )
+        :buy_mix(at) => not undercuts(
+          rival.cost,
+          availability,
+          result.mixes[at].option.cost,
+          result.mixes[at].outcome.availability,
+          plan.target,
+        )
+        :out_of_reach => is_less(availability, plan.target)
+      }
+    }
+  }
+
   current = assess(plan)
   with_options = plan.options.map(option => assess(plan.expanded(option)))
   if current.meets_target {
@@ -78,11 +140,32 @@ pub fn advise(plan: Plan) -> Advice {
 
 // The better of the cheapest option and the best mix that meet the target. The option wins a tie.
 fn choose(plan: Plan, outcomes: [Outcome], mixes: [Mix]) -> Verdict {
+  require outcomes.size == plan.options.size
+  claim result is not :already_met
+
+  // An option is only chosen if no mix that the best has beaten is a better buy.
+  claim if result is :buy(at) and mixes.last() is some(best) {
+    every cost: Money {
+      every rival: Ratio {
+        if search.stays_best(best, cost, rival, plan.target) {
+          not undercuts(cost, rival, plan.options[at].cost, outcomes[at].availability, plan.target)
+        }
+      }
+    }
+  }
+
   listed = cheapest(plan, outcomes)
   if mixes.last() is some(mix) and mix.outcome.meets_target {
     at = listed else return :buy_mix(mixes.size - 1)
     if is_better(mix.option.cost, mix.outcome, plan.options[at].cost, outcomes[at]) {
       return :buy_mix(mixes.size - 1)
+    }
+
+    // The option has at least the availability of any mix that has no more than the best.
+    prove every rival: Ratio {
+      if plan.options[at].cost == mix.option.cost and is_less(outcomes[at].availability, rival) {
+        is_less(mix.outcome.availability, rival)
+      }
     }
   }
 

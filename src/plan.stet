@@ -33,7 +33,10 @@ pub data Plan {
   routing: Routing,
   options: List<Option> = [],
   prices: Prices? = none,
-} where stations.size > 0, routing.shares.size == stations.size
+}
+  where stations.size > 0,
+    routing.shares.size == stations.size,
+    if prices is some(given) { given.bays.size == stations.size }
 
 pub spec fn has_gained(before: Station, after: Station, extra_bays: Int) -> Bool {
   after.name == before.name and after.minutes == before.minutes and match before.bays {

@@ -1,16 +1,57 @@
 // Finds the best mix, and the cheaper ones that are worth showing on the way to it.
+import ./circulation
 import ./outcome { Outcome, assess }
-import ./plan { Option, Plan, Prices }
-import ./pricing
-import ./ratio { Ratio }
+import ./plan { Money, Option, Plan, Prices }
+import ./pricing { is_mix }
+import ./ratio { Ratio, is_less }
 
 pub data Mix { option: Option, outcome: Outcome }
 
+// Whether a mix of this cost and availability leaves `best` as the best. A cheaper one has to miss
+// the target and have less availability. No other may have more, unless it's dearer and `best`
+// meets the target.
+pub spec fn stays_best(best: Mix, cost: Money, availability: Ratio, target: Ratio) -> Bool {
+  if cost < best.option.cost {
+    is_less(availability, target) and is_less(availability, best.outcome.availability)
+  } else if best.outcome.meets_target {
+    cost > best.option.cost or not is_less(best.outcome.availability, availability)
+  } else {
+    is_less(availability, target) and not is_less(best.outcome.availability, availability)
+  }
+}
+
 // The rows of the table of mixes. The last is the best mix.
 pub fn mixes_to_show(plan: Plan, prices: Prices, current: Outcome) -> List<Mix> {
+  require prices.bays.size == plan.stations.size
+  claim every mix in result {
+    is_mix(mix.option, prices)
+      and mix.outcome.availability == circulation.availability(plan.expanded(mix.option))
+      and mix.outcome.meets_target == not is_less(mix.outcome.availability, plan.target)
+  }
+
+  claim every rival: Option {
+    if is_mix(rival, prices) {
+      result.last() is some(best)
+        and stays_best(
+          best,
+          rival.cost,
+          circulation.availability(plan.expanded(rival)),
+          plan.target,
+        )
+    }
+  }
+
   leaders = find_leaders(plan, prices)
   var shown = List<Mix>()
   for at, mix in leaders {
+    invariant every row in shown {
+      any earlier in 0..at { identical(row, leaders[earlier]) }
+    }
+
+    invariant at == 0
+      or at < leaders.size
+      or (shown.size > 0 and identical(shown[shown.size - 1], leaders[at - 1]))
+
     above = shown.last()?.outcome else current
     if at == leaders.size - 1 or is_real_gain(above, mix.outcome) { shown.push(mix) }
   }
@@ -29,8 +70,48 @@ fn is_real_gain(before: Outcome, after: Outcome) -> Bool {
 // Solving a mix is what takes the time, so none is solved that costs more than one that meets the
 // target.
 fn find_leaders(plan: Plan, prices: Prices) -> List<Mix> {
+  require prices.bays.size == plan.stations.size
+  claim every mix in result {
+    is_mix(mix.option, prices)
+      and mix.outcome.availability == circulation.availability(plan.expanded(mix.option))
+      and mix.outcome.meets_target == not is_less(mix.outcome.availability, plan.target)
+  }
+
+  claim every rival: Option {
+    if is_mix(rival, prices) {
+      result.last() is some(best)
+        and stays_best(
+          best,
+          rival.cost,
+          circulation.availability(plan.expanded(rival)),
+          plan.target,
+        )
+    }
+  }
+
   var leaders = List<Mix>()
-  for option in pricing.all_mixes(prices) {
+  mixes = pricing.all_mixes(prices)
+  for at, option in mixes {
+    invariant every mix in leaders {
+      is_mix(mix.option, prices)
+        and mix.outcome.availability == circulation.availability(plan.expanded(mix.option))
+        and mix.outcome.meets_target == not is_less(mix.outcome.availability, plan.target)
+    }
+
+    invariant if leaders.last() is some(best) {
+      every later in at..mixes.size { best.option.cost <= mixes[later].cost }
+    }
+
+    invariant every earlier in 0..at {
+      leaders.last() is some(best)
+        and stays_best(
+          best,
+          mixes[earlier].cost,
+          circulation.availability(plan.expanded(mixes[earlier])),
+          plan.target,
+        )
+    }
+
     if leaders.last() is some(best)
         and best.outcome.meets_target
         and best.option.cost < option.cost {
