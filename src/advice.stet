@@ -105,8 +105,9 @@ pub fn advise(plan: Plan) -> Advice {
   // No mix within the limits is a better buy than what's recommended, and the planner is never
   // turned away while one would do.
   claim every rival: Option {
-    if plan.prices is some(prices) and is_mix(rival, prices) {
-      availability = circulation.availability(plan.expanded(rival))
+    if plan.prices is some(prices)
+        and is_mix(rival, prices)
+        and circulation.availability(plan.expanded(rival)) returns availability {
       match result.verdict {
         :already_met => true
         :buy(at) => not undercuts(
@@ -141,7 +142,12 @@ pub fn advise(plan: Plan) -> Advice {
 // The better of the cheapest option and the best mix that meet the target. The option wins a tie.
 fn choose(plan: Plan, outcomes: [Outcome], mixes: [Mix]) -> Verdict {
   require outcomes.size == plan.options.size
-  claim result is not :already_met
+  claim match result {
+    :already_met => false
+    :buy(at) => cheapest(plan, outcomes) == at
+    :buy_mix(at) => at == mixes.size - 1
+    :out_of_reach => cheapest(plan, outcomes) is none
+  }
 
   // An option is only chosen if no mix that the best has beaten is a better buy.
   claim if result is :buy(at) and mixes.last() is some(best) {

@@ -109,7 +109,7 @@ fn usable_bays(station: Station, fleet: Count) -> Count {
   }
 }
 
-fn network(plan: Plan) -> List<convolution.Station> {
+pub fn network(plan: Plan) -> List<convolution.Station> {
   claim is_network_of(result, plan)
 
   visits = plan.routing.visits()

@@ -1,5 +1,8 @@
 // Finds the best mix, and the cheaper ones that are worth showing on the way to it.
+part proofs/search
+
 import ./circulation
+import ./convolution
 import ./outcome { Outcome, assess }
 import ./plan { Money, Option, Plan, Prices }
 import ./pricing { is_mix }
@@ -11,6 +14,7 @@ pub data Mix { option: Option, outcome: Outcome }
 // the target and have less availability. No other may have more, unless it's dearer and `best`
 // meets the target.
 pub spec fn stays_best(best: Mix, cost: Money, availability: Ratio, target: Ratio) -> Bool {
+  opaque
   if cost < best.option.cost {
     is_less(availability, target) and is_less(availability, best.outcome.availability)
   } else if best.outcome.meets_target {
@@ -30,14 +34,8 @@ pub fn mixes_to_show(plan: Plan, prices: Prices, current: Outcome) -> List<Mix> 
   }
 
   claim every rival: Option {
-    if is_mix(rival, prices) {
-      result.last() is some(best)
-        and stays_best(
-          best,
-          rival.cost,
-          circulation.availability(plan.expanded(rival)),
-          plan.target,
-        )
+    if is_mix(rival, prices) and circulation.availability(plan.expanded(rival)) returns share {
+      result.last() is some(best) and stays_best(best, rival.cost, share, plan.target)
     }
   }
 
@@ -78,18 +76,12 @@ fn find_leaders(plan: Plan, prices: Prices) -> List<Mix> {
   }
 
   claim every rival: Option {
-    if is_mix(rival, prices) {
-      result.last() is some(best)
-        and stays_best(
-          best,
-          rival.cost,
-          circulation.availability(plan.expanded(rival)),
-          plan.target,
-        )
+    if is_mix(rival, prices) and circulation.availability(plan.expanded(rival)) returns share {
+      result.last() is some(best) and stays_best(best, rival.cost, share, plan.target)
     }
   }
 
-  var leaders = List<Mix>()
+  var leaders = List<Mix>(), solved = Set<(Size, List<convolution.Station>)>()
   mixes = pricing.all_mixes(prices)
   for at, option in mixes {
     invariant every mix in leaders {
@@ -102,14 +94,17 @@ fn find_leaders(plan: Plan, prices: Prices) -> List<Mix> {
       every later in at..mixes.size { best.option.cost <= mixes[later].cost }
     }
 
+    invariant at == 0 or leaders.size > 0
     invariant every earlier in 0..at {
+      if circulation.availability(plan.expanded(mixes[earlier])) returns share {
+        leaders.last() is some(best) and stays_best(best, mixes[earlier].cost, share, plan.target)
+      }
+    }
+
+    // No network that has been solved has more availability than the best so far.
+    invariant every key in solved {
       leaders.last() is some(best)
-        and stays_best(
-          best,
-          mixes[earlier].cost,
-          circulation.availability(plan.expanded(mixes[earlier])),
-          plan.target,
-        )
+        and is_at_most(key.1, key.0, plan.promise, best.outcome.availability)
     }
 
     if leaders.last() is some(best)
@@ -118,9 +113,37 @@ fn find_leaders(plan: Plan, prices: Prices) -> List<Mix> {
       break
     }
 
-    outcome = assess(plan.expanded(option))
+    // Bays beyond the size of the fleet leave the network as it was in an earlier mix.
+    expanded = plan.expanded(option)
+    spec stations = circulation.network(expanded)
+    if not solved.add((expanded.fleet, circulation.network(expanded))) {
+      proof no_gain_stays(
+        leaders[leaders.size - 1],
+        option.cost,
+        stations,
+        expanded.fleet,
+        plan.promise,
+        plan.target,
+      )
+      prove if circulation.availability(expanded) returns share {
+        is_availability(share, stations, expanded.fleet, plan.promise)
+      }
+
+      continue
+    }
+
+    outcome = assess(expanded)
+    prove is_availability(outcome.availability, stations, expanded.fleet, plan.promise)
+    proof own_is_at_most(stations, expanded.fleet, plan.promise, outcome.availability)
     if leaders.last() is some(best) {
-      if not best.outcome.availability.is_below(outcome.availability) { continue }
+      if not best.outcome.availability.is_below(outcome.availability) {
+        proof bound_rises(outcome.availability, best.outcome.availability, plan.promise)
+        proof no_gain_stays(best, option.cost, stations, expanded.fleet, plan.promise, plan.target)
+        continue
+      }
+
+      proof bound_rises(best.outcome.availability, outcome.availability, plan.promise)
+      proof new_best_stays(best, Mix { option, outcome }, plan.target)
       if best.option.cost == option.cost { _ = leaders.pop() }
     }
 
