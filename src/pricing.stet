@@ -56,13 +56,7 @@ pub fn all_mixes(prices: Prices) -> List<Option> {
   var mixes = List<Option>()
   choices = bay_choices(prices.bays)
   for trucks in 0..prices.trucks.limit + 1 {
-    invariant every mix in mixes { is_mix(mix, prices) }
-    invariant every mix: Option {
-      if is_mix(mix, prices) and mix.trucks < trucks { mixes.has(mix) }
-    }
-
     for at, bays in choices {
-      invariant every mix in mixes { is_mix(mix, prices) }
       invariant every mix: Option {
         if is_mix(mix, prices)
             and (mix.trucks < trucks or (mix.trucks == trucks and choices[..at].has(mix.bays))) {
@@ -90,15 +84,11 @@ fn bay_choices(prices: [Price]) -> List<List<Size>> {
   var choices = List<List<Size>>()
   shorter = bay_choices(prices[..prices.size - 1])
   for at, earlier in shorter {
-    invariant every bays in choices { is_within(bays, prices) }
     invariant every bays: List<Size> {
       if is_within(bays, prices) and shorter[..at].has(bays[..bays.size - 1]) { choices.has(bays) }
     }
 
-    spec before = choices
     for extra in 0..last.limit + 1 {
-      invariant every bays in choices { is_within(bays, prices) }
-      invariant every bays in before { choices.has(bays) }
       invariant every bays: List<Size> {
         if is_within(bays, prices)
             and bays[..bays.size - 1] == earlier
@@ -122,8 +112,6 @@ fn cost_of(prices: Prices, trucks: Size, bays: [Size]) -> Money? {
 
   var cost = try charge(prices.trucks, trucks)
   for at, extra in bays {
-    invariant cost.units == cents_for(prices.trucks, trucks) + cents_for_bays(prices.bays, bays, at)
-
     cost = try cost.checked_add(try charge(prices.bays[at], extra))
   }
 

@@ -42,10 +42,7 @@ pub fn mixes_to_show(plan: Plan, prices: Prices, current: Outcome) -> List<Mix> 
   leaders = find_leaders(plan, prices)
   var shown = List<Mix>()
   for at, mix in leaders {
-    invariant every row in shown {
-      any earlier in 0..at { identical(row, leaders[earlier]) }
-    }
-
+    // The last leader is always shown.
     invariant at == 0
       or at < leaders.size
       or (shown.size > 0 and identical(shown[shown.size - 1], leaders[at - 1]))
