@@ -3,6 +3,9 @@
 ## Open questions
 - **Does a cheap listed option count as a cheap answer, for speed?** No. The table ends with the best
   mix even if an option is cheaper, so the time goes by how many mixes cost no more than that one.
+- **Do things that are free, or nearly so, need to be quick too?** They aren't, if their limit is
+  large, since every amount of them is among the cheapest mixes. README.md gives the times. Skipping
+  those would rest on more trucks or bays never lowering availability, which isn't proved here.
 
 ## Rules that must always hold
 1. The expected numbers of trucks at all stations add up to exactly my fleet, also as printed.

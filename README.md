@@ -2,8 +2,8 @@
 
 `spare-trucks` works out how a leased fleet circulates through road, workshop and wash. It prints the
 chance of having fewer trucks on the road than were promised, the bottleneck, and the cheapest listed
-expansion that keeps the promise. It assumes memoryless service times, and weighs every distribution
-of the fleet by Buzen's convolution, in exact arithmetic.
+expansion or priced mix that keeps the promise. It assumes memoryless service times, and weighs every
+distribution of the fleet by Buzen's convolution, in exact arithmetic.
 
     stet release -o out/spare-trucks
     out/spare-trucks examples/depot.plan
@@ -50,17 +50,47 @@ whole plan.
 | `station workshop bays 2 time 2.5d` | A station's bays, or `unlimited`, and its average service time in `min`, `h` or `d` (24 hours). |
 | `route inspection -> workshop 40%` | The share of the trucks leaving one station that go to another, or back to the same one. |
 | `option cost 205000 trucks +1 workshop +1` | An expansion: its cost, with up to two decimals, and the trucks and bays that it adds. List as many as you like. |
+| `price workshop 120000 up to 3 setup 40000` | The price of each extra bay at a station off the road, or with `price trucks`, of each spare truck. The limit is from 1 to 500. `setup` is optional, and is paid once if any are bought. |
 
 A share is written as `40%`, `0.4` or `2/5`. The shares leaving each station have to total exactly
 one, so write thirds as `1/3`. The road's time is how long a truck works before it comes in. If the
 road has as many bays as trucks are promised, spares stand by without wearing, and count as being on
 the road. If it has `unlimited` bays, they're all driven.
 
+## Mixes
+With prices, it finds the cheapest mix of trucks and bays within your limits, which may allow up to
+20,000 mixes. Listed options stay alternatives, and the recommendation is the cheapest of both kinds
+that meets the target. Replace the example's options with:
+
+    price trucks 85000 up to 10
+    price workshop 120000 up to 3 setup 40000
+
+The report then ends with:
+
+    Mix                                      Cost  Falls short  Availability  Target
+    1 spare truck                       85,000.00     17.6544%      82.3456%  missed
+    1 bay at workshop                  160,000.00      8.5522%      91.4478%  missed
+    1 spare truck + 1 bay at workshop  245,000.00      4.3021%      95.6979%  met
+
+    Recommended: 1 spare truck + 1 bay at workshop, for 245,000.00
+
+The table shows what each further sum buys. Each row cuts the chance of falling short by at least a
+tenth, except that the last is always the best mix: the cheapest that meets the target or, if none
+does, the cheapest with the most availability. [NOTES.md](NOTES.md) has the rules for ties.
+
+## Time
 Time grows with the cube of the fleet. A depot with five stations and three options takes a few
 hundredths of a second for 100 trucks, 2 seconds for 1,000 and over a minute for 3,000. Unlimited
 bays off the road cost more: one such station makes that 14 seconds for 1,000 trucks, and over a
 minute for 2,000. So do more stations and longer numbers: 1,000 trucks at 20 stations take about 15
 seconds, and shares with 15 decimals take ten times as long as shares with two.
+
+A mix takes as long as an option, and only those that cost no more than the first to meet the target
+are solved. The first plan in [test/mixes.sh](test/mixes.sh) has 120 trucks and allows 19,763 mixes,
+and takes about a tenth of a second. **When no mix meets the target, all are solved, and that plan takes
+about 2 minutes,** even if a listed option meets it. The same limits take 4 seconds for the example's 24
+trucks. A thing that's free or nearly so is tried in every amount: at 120 trucks, free wash bays up to
+500 take 4 seconds, and free trucks up to 500 nearly a minute.
 
 ## What's proved, and what's tested
 Proved, for every run that finishes without a panic:
@@ -74,10 +104,15 @@ Proved, for every run that finishes without a panic:
   digits, and each is less than 0.001 from its exact value.
 - A station counts as the bottleneck exactly when it's off the road, has limited bays, and no other
   such station's bays are busier.
-- A recommended expansion meets the target, and no cheaper listed option does. Among those of the
-  same cost, it has the most availability, and then comes first. The advice is to buy nothing
-  exactly when the fleet already meets the target, and that no option does only if none does. Each
-  option is judged with just the trucks and bays that it lists.
+- What's recommended meets the target, and no cheaper listed option or mix within the limits does.
+  Nor does one of the same cost have more availability. A listed option wins a tie with a mix, and
+  the first listed wins a tie between options. The advice is to buy nothing exactly when the fleet
+  already meets the target, and that nothing meets it only if no option or mix does. Each option is
+  judged with just the trucks and bays that it lists.
+- A mix that's shown is within the limits, buys something, costs exactly what the prices add up to,
+  and has the availability that it would have as a listed option.
+- The search ends with a best mix. Every cheaper mix misses the target and has less availability,
+  and none of the same cost has more. If it misses the target, no mix at all has more.
 - `meets` or `misses`, and `met` or `missed`, are the verdicts that the recommendation went by. They
   come from the exact availability, and one that equals the target meets it.
 - The printed digits never make a chance of falling short look smaller, or an availability larger,
@@ -90,7 +125,9 @@ Checked on every run, which panics if one fails:
 
 The proofs begin at the plan as it was read, and end at the report's single cells and lines. They
 rely on the claims of the standard library and its big integers. These are only tested:
-- Reading the plan, and refusing it for anything but its totals, such as trucks that are stranded.
+- Reading the plan, and refusing it for anything but its totals, such as trucks that are stranded, too
+  many mixes or too dear a one.
+- Which mixes get a row before the best, and which wins a tie in both cost and availability.
 - That Gordon and Newell's weights give the long-run chances. That's their theorem.
 - Putting each result in its place in the report, and naming the bottleneck and the recommendation.
 - The printed target, costs, totals and busy bays, the fractions of `--exact`, and the exit codes.
@@ -98,3 +135,4 @@ rely on the claims of the standard library and its big integers. These are only 
 
 The tests solve small random plans independently, as a Markov chain in exact arithmetic, and compare
 every line of the report with that. Their targets are at an availability, or a hair to either side.
+For plans with prices, they solve and rank every mix.
