@@ -1,5 +1,4 @@
 // Writes small plans as text, and compares each line of their reports with the Markov chain.
-import arrays
 import random
 import ./markov { Draft, Few, Place, State }
 import ./plan_file
@@ -357,7 +356,11 @@ test "the whole report agrees with ranking every mix" (
   seed: u64,
 ) {
   for priced in [[true, true, true], is_priced] {
-    given = arrays.map([0, 1, 2], at => if priced[at] { some(quotes[at]) } else { none })
+    var given: [Quote?; 3] = [none, none, none]
+    for at, quote in quotes {
+      if priced[at] { given[at] = quote }
+    }
+
     Depot(drafts, fleet, promise, offers, given).check_report(aim, nudge, seed)
   }
 }
