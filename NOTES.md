@@ -1,11 +1,14 @@
 # Notes
 
 ## Open questions
-- **Does a cheap listed option count as a cheap answer, for speed?** No. The table ends with the best
-  mix even if an option is cheaper, so the time goes by how many mixes cost no more than that one.
-- **Do things that are free, or nearly so, need to be quick too?** They aren't, if their limit is
-  large, since every amount of them is among the cheapest mixes. README.md gives the times. Skipping
-  those would rest on more trucks or bays never lowering availability, which isn't proved here.
+- **What should the last line say if only something over the budget meets the target?** Worked out
+  from what's left, as the ticket for budgets asks, it would be `No listed option meets the target`,
+  which is untrue and breaks rule 4. On just those plans it says `No listed option within the budget
+  meets the target`, or with prices, `No listed option or priced mix within the budget meets the
+  target`.
+- **May it say `within the budget` whenever anything was left out?** It doesn't, since the ticket
+  keeps the old line. So when nothing that the budget pays for meets the target, the dearer options
+  and mixes are still solved, unseen, until one does, and the budget saves no time.
 
 ## Rules that must always hold
 1. The expected numbers of trucks at all stations add up to exactly my fleet, also as printed.
@@ -18,6 +21,8 @@
 6. The bottleneck that I'm shown is the station off the road whose bays are busiest.
 7. A mix that I'm shown is within my limits, costs exactly what my prices add up to, and has the
    availability that it would have as a listed option.
+8. No option or mix that I'm shown or recommended costs more than my budget.
+9. A plan without a budget gets the same report as it did before there were budgets, and as quickly.
 
 ## Other rules
 - The road's bays decide whether spares wear. Trucks beyond its bays stand by, and don't.
@@ -41,6 +46,15 @@
   that's ranked before it has a row if its exact chance of falling short is at most nine tenths of
   the row above's, or for the first row, of the present fleet's. `--exact` has the same rows, after
   the options.
+- A budget is written as a cost is, may be 0, and is refused if it's given twice. It's printed after
+  the bottleneck, even if there's nothing to buy.
+- An option or a mix that costs more than the budget, counting its setup, is left out, and one that
+  costs exactly the budget stays. The tables, `--exact` and the recommendation go by what's left, so
+  the best mix is the best that the budget pays for. A table with no rows isn't printed.
+- A budget excuses no mistake. A faulty option is refused whatever it costs, and too many mixes or
+  too dear a one go by the limits alone.
+- A cheap listed option needn't shorten the search for mixes, and things that are free, or nearly so,
+  needn't be quick.
 - A price is refused if it repeats a thing, has a limit that isn't from 1 to 500, or is for the road,
   an unknown station or one with unlimited bays. Its amounts are written as costs are.
 - A plan is refused if its limits allow more than 20,000 mixes, or if a mix would cost more than a
