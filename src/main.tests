@@ -464,3 +464,23 @@ test "a plan with too many mixes is refused" with scenarios {
       == error(1, "the limits allow 20,001 mixes, which is more than 20,000")
   })
 }
+
+const one_truck = """
+  fleet 1
+  promise 1 on road
+  target 90%
+  station road bays 1 time 2d
+  station shop bays 1 time 1d
+  route road -> shop 100%
+  route shop -> road 100%
+
+  """
+
+test "a second budget is refused, and so is one of 250.000" with scenarios {
+  with_tool(() => {
+    expect run_command("", input: "{one_truck}budget 100\nbudget 200\n")
+      == error(1, "line 9: the budget was already given on line 8")
+    expect run_command("", input: "{one_truck}budget 250.000\n")
+      == error(1, "line 8: `250.000` isn't a cost, such as 60000 or 1250.50")
+  })
+}

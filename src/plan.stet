@@ -24,7 +24,7 @@ pub const not_for_sale = Price { unit: 0, setup: 0, limit: 0 }
 pub data Prices { trucks: Price, bays: List<Price> }
 
 // The first station is the road, where `promise` trucks should be for at least the `target` share
-// of the time.
+// of the time. Nothing that costs more than the `budget` may be bought.
 pub data Plan {
   fleet: Count,
   promise: Count,
@@ -33,6 +33,7 @@ pub data Plan {
   routing: Routing,
   options: List<Option> = [],
   prices: Prices? = none,
+  budget: Money? = none,
 }
   where stations.size > 0,
     routing.shares.size == stations.size,

@@ -17,6 +17,7 @@ table Keyword | form: Str {
   route       | "route FROM -> TO SHARE"
   option      | "option cost AMOUNT [trucks +COUNT] [STATION +BAYS]..."
   price       | "price trucks|STATION AMOUNT up to LIMIT [setup AMOUNT]"
+  budget      | "budget AMOUNT"
 }
 
 table TimeUnit | minutes: Size {
@@ -58,7 +59,8 @@ pub fn parse(text: Str) -> Plan {
   stations.insert(0, road_station)
   routing = read_routing(lines, stations)
   options = lines.filter(line => line.keyword == :option).map(line => read_option(line, stations))
-  Plan { fleet, promise, target, stations, routing, options, prices: read_prices(lines, stations) }
+  prices = read_prices(lines, stations)
+  Plan { fleet, promise, target, stations, routing, options, prices, budget: read_budget(lines) }
 }
 
 fn split_lines(text: Str) -> List<Line> {
@@ -88,8 +90,13 @@ fn split_lines(text: Str) -> List<Line> {
 fn is_line_break(c: Char) -> Bool { c is '\n'..='\r' | '\u{85}' | '\u{2028}' | '\u{2029}' }
 
 fn only_line(lines: [Line], keyword: Keyword) -> Line {
+  optional_line(lines, keyword)
+    else fail Refusal { line: none, message: "the plan needs a line `{keyword.form}`" }
+}
+
+fn optional_line(lines: [Line], keyword: Keyword) -> Line? {
   match lines.filter(line => line.keyword == keyword) {
-    [] => fail Refusal { line: none, message: "the plan needs a line `{keyword.form}`" }
+    [] => none
     [line] => line
     [first, second, ..] =>
       fail second.refusal("the {keyword.name} was already given on line {first.number}")
@@ -216,6 +223,12 @@ fn read_price(line: Line) -> (Text, Price) {
   }
 
   (name, Price { unit: line.cost(amount), setup, limit: line.count(limit, most: max_limit) })
+}
+
+fn read_budget(lines: [Line]) -> Money? {
+  line = try optional_line(lines, :budget)
+  [amount] = line.values else fail line.malformed()
+  line.cost(amount)
 }
 
 fn Line.position(self, stations: [Station], name: Str) -> Size {

@@ -75,7 +75,7 @@ test "refuses lines that are missing, repeated or malformed" {
   expect refusal("fleet 5", "") == "the plan needs a line `fleet TRUCKS`"
   expect refusal("fleet 5", "fleet 5\nfleet 6") == "2: the fleet was already given on line 1"
   expect refusal("fleet", "feet")
-    == "1: `feet` isn't one of fleet, promise, target, station, route, option, price"
+    == "1: `feet` isn't one of fleet, promise, target, station, route, option, price, budget"
   expect refusal("3 on road", "3") == "2: expected `promise TRUCKS on STATION`"
   expect refusal("3 on road", "3 on street") == "2: no station is named street"
   expect refusal("station road", "station shop") == "5: there's already a station named shop"
@@ -230,6 +230,30 @@ test "accepts a mix that costs as much as a cost can, and not a cent more" {
       "price trucks 92233720368547758 up to 1\nprice shop 0.01 up to 8",
     )
   ) == "the dearest mix would cost more than 92,233,720,368,547,758.07"
+}
+
+test "reads a budget from nothing to the largest cost, on any line" {
+  expect parse(sample).budget is none
+  amount = each("0.00", "244999.99", "92233720368547758.07")
+  plan = parse(each("budget {amount}\n{sample}", "{sample}\nbudget {amount}  # for this year"))
+  expect plan.budget.map(budget => budget.text()) == amount
+}
+
+test "refuses a budget that's malformed or given twice" {
+  expect refusal_with(each("budget", "budget 250 000", "budget up to 5"))
+    == "10: expected `budget AMOUNT`"
+  cost = each("-1", "+1", "250.000", "250,000", "25e4", "unlimited", "92233720368547758.08")
+  expect refusal_with("budget {cost}") == "10: `{cost}` isn't a cost, such as 60000 or 1250.50"
+  expect refusal_with("budget 100\nbudget {each("100", "200")}")
+    == "11: the budget was already given on line 10"
+}
+
+test "a budget excuses no mistake in what it can't pay for" {
+  expect refusal_with("budget 0\noption cost 5 wash +1") == "11: no station is named wash"
+  expect refusal_with("budget 0\nprice trucks 1 up to 500\nprice shop 1 up to 39")
+    == "the limits allow 20,039 mixes, which is more than 20,000"
+  expect refusal_with("budget 0\nprice trucks 46116860184273879.04 up to 2")
+    == "the dearest mix would cost more than 92,233,720,368,547,758.07"
 }
 
 data Amount { thousands: u16, ones: Ones, cents: Cents? }
