@@ -6,13 +6,15 @@ import ./pricing { is_mix }
 import ./ratio { Ratio, is_less }
 import ./search { Mix }
 
-// `buy` holds a position in the plan's options, and `buy_mix` one in the advice's mixes.
-pub type Verdict = already_met | buy(Size) | buy_mix(Size) | out_of_reach
+// `buy` holds a position in the advice's options, and `buy_mix` one in its mixes. `over_budget`
+// means that the target can be met, but only for more than the budget.
+pub type Verdict = already_met | buy(Size) | buy_mix(Size) | over_budget | out_of_reach
 
-// The outcome as things stand, and with each of the plan's options. `mixes` has those that
-// are shown, and ends with the best.
+// The outcome as things stand, and with each of the `options` that the budget pays for. `mixes` has
+// those that are shown, and ends with the best.
 pub data Advice {
   current: Outcome,
+  options: List<Option>,
   with_options: List<Outcome>,
   mixes: List<Mix>,
   verdict: Verdict,
@@ -42,8 +44,9 @@ pub spec fn undercuts(
 
 pub fn advise(plan: Plan) -> Advice {
   claim result.current.availability == circulation.availability(plan)
-  claim result.with_options.size == plan.options.size
-  claim every at, option in plan.options {
+  claim result.options == plan.options.filter(option => plan.can_afford(option.cost))
+  claim result.with_options.size == result.options.size
+  claim every at, option in result.options {
     result.with_options[at].availability == circulation.availability(plan.expanded(option))
   }
 
@@ -58,24 +61,24 @@ pub fn advise(plan: Plan) -> Advice {
 
   // A recommended option meets the target, and no cheaper listed option does.
   claim if result.verdict is :buy(chosen) {
-    chosen < plan.options.size
+    chosen < result.options.size
       and result.with_options[chosen].meets_target
-      and every at, option in plan.options {
-        if option.cost < plan.options[chosen].cost { not result.with_options[at].meets_target }
+      and every at, option in result.options {
+        if option.cost < result.options[chosen].cost { not result.with_options[at].meets_target }
       }
   }
 
   // It wins over every other option that costs the same and meets the target.
   claim if result.verdict is :buy(chosen) {
-    every at, option in plan.options {
-      if option.cost == plan.options[chosen].cost and result.with_options[at].meets_target {
+    every at, option in result.options {
+      if option.cost == result.options[chosen].cost and result.with_options[at].meets_target {
         wins_tie(result.with_options, chosen, at)
       }
     }
   }
 
   // The planner is never turned away while some option would do.
-  claim if result.verdict is :out_of_reach {
+  claim if result.verdict is :over_budget | :out_of_reach {
     every outcome in result.with_options { not outcome.meets_target }
   }
 
@@ -93,7 +96,7 @@ pub fn advise(plan: Plan) -> Advice {
   claim if result.verdict is :buy_mix(chosen) {
     result.mixes.get(chosen) is some(mix)
       and mix.outcome.meets_target
-      and every at, option in plan.options {
+      and every at, option in result.options {
         if result.with_options[at].meets_target {
           mix.option.cost < option.cost
             or (mix.option.cost == option.cost
@@ -113,7 +116,7 @@ pub fn advise(plan: Plan) -> Advice {
         :buy(at) => not undercuts(
           rival.cost,
           availability,
-          plan.options[at].cost,
+          result.options[at].cost,
           result.with_options[at].availability,
           plan.target,
         )
@@ -124,52 +127,63 @@ pub fn advise(plan: Plan) -> Advice {
           result.mixes[at].outcome.availability,
           plan.target,
         )
+        :over_budget => is_less(availability, plan.target) or not plan.can_afford(rival.cost)
         :out_of_reach => is_less(availability, plan.target)
       }
     }
   }
 
   current = assess(plan)
-  with_options = plan.options.map(option => assess(plan.expanded(option)))
+  options = plan.options.filter(option => plan.can_afford(option.cost))
+  with_options = options.map(option => assess(plan.expanded(option)))
   if current.meets_target {
-    return Advice { current, with_options, mixes: [], verdict: :already_met }
+    return Advice { current, options, with_options, mixes: [], verdict: :already_met }
   }
 
   mixes = plan.prices.map(prices => search.mixes_to_show(plan, prices, current)) else []
-  Advice { current, with_options, mixes, verdict: choose(plan, with_options, mixes) }
+  var verdict = choose(options, with_options, mixes, plan.target)
+  if verdict is :out_of_reach and is_met_over_budget(plan) { verdict = :over_budget }
+  Advice { current, options, with_options, mixes, verdict }
+}
+
+// Whether something that the budget can't pay for meets the target.
+fn is_met_over_budget(plan: Plan) -> Bool {
+  plan.options.any(
+    option => not plan.can_afford(option.cost) and assess(plan.expanded(option)).meets_target
+  )
 }
 
 // The better of the cheapest option and the best mix that meet the target. The option wins a tie.
-fn choose(plan: Plan, outcomes: [Outcome], mixes: [Mix]) -> Verdict {
-  require outcomes.size == plan.options.size
+fn choose(options: [Option], outcomes: [Outcome], mixes: [Mix], target: Ratio) -> Verdict {
+  require outcomes.size == options.size
   claim match result {
-    :already_met => false
-    :buy(at) => cheapest(plan, outcomes) == at
+    :already_met | :over_budget => false
+    :buy(at) => cheapest(options, outcomes) == at
     :buy_mix(at) => at == mixes.size - 1
-    :out_of_reach => cheapest(plan, outcomes) is none
+    :out_of_reach => cheapest(options, outcomes) is none
   }
 
   // An option is only chosen if no mix that the best has beaten is a better buy.
   claim if result is :buy(at) and mixes.last() is some(best) {
     every cost: Money {
       every rival: Ratio {
-        if search.stays_best(best, cost, rival, plan.target) {
-          not undercuts(cost, rival, plan.options[at].cost, outcomes[at].availability, plan.target)
+        if search.stays_best(best, cost, rival, target) {
+          not undercuts(cost, rival, options[at].cost, outcomes[at].availability, target)
         }
       }
     }
   }
 
-  listed = cheapest(plan, outcomes)
+  listed = cheapest(options, outcomes)
   if mixes.last() is some(mix) and mix.outcome.meets_target {
     at = listed else return :buy_mix(mixes.size - 1)
-    if is_better(mix.option.cost, mix.outcome, plan.options[at].cost, outcomes[at]) {
+    if is_better(mix.option.cost, mix.outcome, options[at].cost, outcomes[at]) {
       return :buy_mix(mixes.size - 1)
     }
 
     // The option has at least the availability of any mix that has no more than the best.
     prove every rival: Ratio {
-      if plan.options[at].cost == mix.option.cost and is_less(outcomes[at].availability, rival) {
+      if options[at].cost == mix.option.cost and is_less(outcomes[at].availability, rival) {
         is_less(mix.outcome.availability, rival)
       }
     }
@@ -184,37 +198,36 @@ fn is_better(cost: Money, outcome: Outcome, rival_cost: Money, rival: Outcome) -
 
 // The cheapest option that meets the target. Among equal costs it's the one with the most
 // availability, and then the first.
-fn cheapest(plan: Plan, outcomes: [Outcome]) -> Size? {
-  require outcomes.size == plan.options.size
+fn cheapest(options: [Option], outcomes: [Outcome]) -> Size? {
+  require outcomes.size == options.size
   claim (result is not none) == outcomes.any(outcome => outcome.meets_target)
   claim if result is some(chosen) {
-    chosen < outcomes.size and outcomes[chosen].meets_target and every at, option in plan.options {
-      if option.cost < plan.options[chosen].cost { not outcomes[at].meets_target }
+    chosen < outcomes.size and outcomes[chosen].meets_target and every at, option in options {
+      if option.cost < options[chosen].cost { not outcomes[at].meets_target }
     }
   }
 
   claim if result is some(chosen) {
-    every at, option in plan.options {
-      if option.cost == plan.options[chosen].cost and outcomes[at].meets_target {
+    every at, option in options {
+      if option.cost == options[chosen].cost and outcomes[at].meets_target {
         wins_tie(outcomes, chosen, at)
       }
     }
   }
 
   var best: Size? = none
-  for at, option in plan.options {
+  for at, option in options {
     // `best` meets the target, and no option so far that meets it is cheaper.
     invariant if best is some(chosen) { chosen < at and outcomes[chosen].meets_target }
     invariant every earlier in 0..at {
       not outcomes[earlier].meets_target
-        or (best is some(chosen) and plan.options[chosen].cost <= plan.options[earlier].cost)
+        or (best is some(chosen) and options[chosen].cost <= options[earlier].cost)
     }
 
     // Nor does any of the same cost win a tie with it.
     invariant if best is some(chosen) {
       every earlier in 0..at {
-        if plan.options[earlier].cost == plan.options[chosen].cost
-            and outcomes[earlier].meets_target {
+        if options[earlier].cost == options[chosen].cost and outcomes[earlier].meets_target {
           wins_tie(outcomes, chosen, earlier)
         }
       }
@@ -222,7 +235,7 @@ fn cheapest(plan: Plan, outcomes: [Outcome]) -> Size? {
 
     if not outcomes[at].meets_target { continue }
     if best is some(rival)
-        and not is_better(option.cost, outcomes[at], plan.options[rival].cost, outcomes[rival]) {
+        and not is_better(option.cost, outcomes[at], options[rival].cost, outcomes[rival]) {
       continue
     }
 

@@ -60,3 +60,27 @@ test "an option or a mix that misses the target loses, and they never join" {
   expect verdict_with("5 trucks +1", "shop 1 up to 3") == :buy(0)
   expect verdict("99.5%", ["1 trucks +1\nprice shop 1 up to 3"]) == :out_of_reach
 }
+
+fn verdict_within(budget: Str, target: Str, options: [Str]) -> Verdict {
+  verdict(target, ["{options.join("\noption cost ")}\nbudget {budget}"])
+}
+
+test "an option may cost the whole budget, and not a cent more" {
+  options = ["200 trucks +2", "10 shop +1", "100 trucks +1"]
+  expect verdict_within("200", "99%", options) == :buy(2)
+  expect verdict_within("100", "99%", options) == :buy(1)
+  expect verdict_within("99.99", "99%", options) == :over_budget
+  expect verdict_within("0", "99%", ["0 trucks +1"]) == :buy(0)
+}
+
+test "the budget is only blamed if a larger one would do" {
+  options = ["200 trucks +2", "100 trucks +1"]
+  budget = each("0", "100")
+  expect verdict_within(budget, "1110/1111", options) == :over_budget
+  expect verdict_within(budget, "99.91%", options) == :out_of_reach
+  expect verdict_within(budget, "10/11", options) == :already_met
+}
+
+test "an option over the budget isn't solved if one within it will do" {
+  expect verdict_within("5", "99%", ["6 trucks +4000000000", "5 trucks +1"]) == :buy(0)
+}

@@ -484,3 +484,81 @@ test "a second budget is refused, and so is one of 250.000" with scenarios {
       == error(1, "line 8: `250.000` isn't a cost, such as 60000 or 1250.50")
   })
 }
+
+const depot_options = """
+  option cost 170000 trucks +2
+  option cost 425000 trucks +5
+  option cost 120000 workshop +1
+  option cost 205000 trucks +1 workshop +1
+  option cost 290000 trucks +2 workshop +1
+  option cost 325000 trucks +1 workshop +2
+
+  """
+
+const depot_at_95 = """
+  Promise: 20 on road, from a fleet of 24
+  Chance of falling short: 24.2450%
+  Availability: 75.7550%, which misses the target of 95%
+
+  {depot_stations}
+  """
+
+test "leaves out the options over the budget, and keeps one that equals it" with scenarios {
+  expected = """
+    {depot_at_95}
+    Budget: 290,000.00
+
+    Option                                    Cost  Falls short  Availability  Target
+    1 bay at workshop                   120,000.00      8.5522%      91.4478%  missed
+    2 spare trucks                      170,000.00     12.9247%      87.0753%  missed
+    1 spare truck + 1 bay at workshop   205,000.00      4.3021%      95.6979%  met
+    2 spare trucks + 1 bay at workshop  290,000.00      2.1488%      97.8512%  met
+
+    Recommended: 1 spare truck + 1 bay at workshop, for 205,000.00
+
+    """
+
+  with_tool(() => expect_report("", "{depot}target 95%\n{depot_options}budget 290000", expected))
+}
+
+test "a budget that pays for everything only adds its line" with scenarios {
+  lines = """
+    target 95%
+    option cost 170000 trucks +2
+    option cost 120000 workshop +1
+    budget 1000000.5
+    """
+
+  expected = """
+    {depot_at_95}
+    Budget: 1,000,000.50
+
+    Option                   Cost  Falls short  Availability  Target
+    1 bay at workshop  120,000.00      8.5522%      91.4478%  missed
+    2 spare trucks     170,000.00     12.9247%      87.0753%  missed
+
+    No listed option meets the target
+
+    """
+
+  with_tool(() => expect_report("", depot + lines, expected))
+}
+
+test "doesn't say that no option meets the target if one over the budget does" with scenarios {
+  expected = """
+    {depot_at_95}
+    Budget: 120,000.00
+
+    Option                   Cost  Falls short  Availability  Target
+    1 bay at workshop  120,000.00      8.5522%      91.4478%  missed
+
+    No listed option within the budget meets the target
+
+    """
+
+  plan = "{depot}{depot_options}budget 120000\n"
+  with_tool(() => {
+    expect_report("", "{plan}target 95%", expected)
+    expect_lines("{plan}target 99%", ["No listed option meets the target"])
+  })
+}

@@ -39,6 +39,11 @@ pub data Plan {
     routing.shares.size == stations.size,
     if prices is some(given) { given.bays.size == stations.size }
 
+pub fn Plan.can_afford(self, cost: Money) -> Bool {
+  budget = @budget else return true
+  cost <= budget
+}
+
 pub spec fn has_gained(before: Station, after: Station, extra_bays: Int) -> Bool {
   after.name == before.name and after.minutes == before.minutes and match before.bays {
     :limited(bays) => after.bays is :limited(more) and more == bays + extra_bays

@@ -15,9 +15,12 @@ pub fn write(plan: Plan, with_fractions: Bool) -> Text {
     promise_section(plan, advised.current),
     station_table(plan, found),
     bottleneck_line(plan, found),
-    "{option_table(plan, advised)}{mix_table(plan, advised)}{recommendation(plan, advised)}\n",
   ]
 
+  if plan.budget is some(budget) { sections.push("Budget: {budget.text().with_commas()}\n") }
+  sections.push(
+    "{option_table(plan, advised)}{mix_table(plan, advised)}{recommendation(plan, advised)}\n"
+  )
   if with_fractions { sections.push(exact_section(plan, found, advised)) }
   sections.join("\n")
 }
@@ -168,9 +171,9 @@ fn expansion_table(heading: Str, rows: [List<Text>]) -> Text {
 // The options from the cheapest to the dearest.
 fn option_table(plan: Plan, advised: Advice) -> Text {
   rows = List
-    .filled_by(plan.options.size, at => at)
-    .sorted_by(at => plan.options[at].cost)
-    .map(at => option_row(plan, plan.options[at], advised.with_options[at]))
+    .filled_by(advised.options.size, at => at)
+    .sorted_by(at => advised.options[at].cost)
+    .map(at => option_row(plan, advised.options[at], advised.with_options[at]))
   expansion_table("Option", rows)
 }
 
@@ -179,12 +182,13 @@ fn mix_table(plan: Plan, advised: Advice) -> Text {
 }
 
 fn recommendation(plan: Plan, advised: Advice) -> Text {
+  choices = if plan.prices is none { "listed option" } else { "listed option or priced mix" }
   match advised.verdict {
     :already_met => "Recommended: nothing, since the fleet already meets the target"
-    :buy(at) => purchase_line(plan, plan.options[at])
+    :buy(at) => purchase_line(plan, advised.options[at])
     :buy_mix(at) => purchase_line(plan, advised.mixes[at].option)
-    :out_of_reach if plan.prices is none => "No listed option meets the target"
-    :out_of_reach => "No listed option or priced mix meets the target"
+    :over_budget => "No {choices} within the budget meets the target"
+    :out_of_reach => "No {choices} meets the target"
   }
 }
 
@@ -201,7 +205,7 @@ fn exact_section(plan: Plan, found: Circulation, advised: Advice) -> Text {
     text.add("Exact expected trucks at {station.name}: {trucks.fraction_text()}\n")
   }
 
-  for at, option in plan.options { text.add(exact_line(plan, option, advised.with_options[at])) }
+  for at, option in advised.options { text.add(exact_line(plan, option, advised.with_options[at])) }
   for mix in advised.mixes { text.add(exact_line(plan, mix.option, mix.outcome)) }
 
   text
