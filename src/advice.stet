@@ -148,9 +148,14 @@ pub fn advise(plan: Plan) -> Advice {
 
 // Whether something that the budget can't pay for meets the target.
 fn is_met_over_budget(plan: Plan) -> Bool {
-  plan.options.any(
-    option => not plan.can_afford(option.cost) and assess(plan.expanded(option)).meets_target
-  )
+  if plan.budget is none { return false }
+  for option in plan.options {
+    if not plan.can_afford(option.cost) and assess(plan.expanded(option)).meets_target {
+      return true
+    }
+  }
+
+  plan.prices is some(prices) and search.is_met_over_budget(plan, prices)
 }
 
 // The better of the cheapest option and the best mix that meet the target. The option wins a tie.

@@ -84,3 +84,11 @@ test "the budget is only blamed if a larger one would do" {
 test "an option over the budget isn't solved if one within it will do" {
   expect verdict_within("5", "99%", ["6 trucks +4000000000", "5 trucks +1"]) == :buy(0)
 }
+
+test "a mix may cost the whole budget, counting its setup, and not a cent more" {
+  lines = ["1 shop +1\nprice trucks 5 up to 2 setup 2"]
+  expect verdict_within("7", "99%", lines) == :buy_mix(0)
+  expect verdict_within("6.99", "99%", lines) == :over_budget
+  expect verdict_within("11.99", "1110/1111", lines) == :over_budget
+  expect verdict_within(each("0", "11.99", "12"), "99.91%", lines) == :out_of_reach
+}

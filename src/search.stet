@@ -24,22 +24,25 @@ pub spec fn stays_best(best: Mix, cost: Money, availability: Ratio, target: Rati
   }
 }
 
-// The rows of the table of mixes. The last is the best mix.
+// The rows of the table of mixes. The last is the best mix that the budget pays for.
 pub fn mixes_to_show(plan: Plan, prices: Prices, current: Outcome) -> List<Mix> {
   require prices.bays.size == plan.stations.size
   claim every mix in result {
     is_mix(mix.option, prices)
+      and plan.can_afford(mix.option.cost)
       and mix.outcome.availability == circulation.availability(plan.expanded(mix.option))
       and mix.outcome.meets_target == not is_less(mix.outcome.availability, plan.target)
   }
 
   claim every rival: Option {
-    if is_mix(rival, prices) and circulation.availability(plan.expanded(rival)) returns share {
+    if is_mix(rival, prices)
+        and plan.can_afford(rival.cost)
+        and circulation.availability(plan.expanded(rival)) returns share {
       result.last() is some(best) and stays_best(best, rival.cost, share, plan.target)
     }
   }
 
-  leaders = find_leaders(plan, prices)
+  leaders = find_leaders(plan, pricing.all_mixes(prices).filter(mix => plan.can_afford(mix.cost)))
   var shown = List<Mix>()
   for at, mix in leaders {
     // The last leader is always shown.
@@ -54,35 +57,46 @@ pub fn mixes_to_show(plan: Plan, prices: Prices, current: Outcome) -> List<Mix> 
   shown
 }
 
+// Whether a mix that the budget can't pay for meets the target.
+pub fn is_met_over_budget(plan: Plan, prices: Prices) -> Bool {
+  require prices.bays.size == plan.stations.size
+
+  dearer = pricing.all_mixes(prices).filter(mix => not plan.can_afford(mix.cost))
+  find_leaders(plan, dearer).last() is some(best) and best.outcome.meets_target
+}
+
 // Whether the chance of falling short drops to nine tenths, or less.
 fn is_real_gain(before: Outcome, after: Outcome) -> Bool {
   not before.availability.complement().mul(Ratio(9, 10)).is_below(after.availability.complement())
 }
 
-// The mixes that have more availability than all that are ranked before them, as far as the best.
+// The `mixes` that have more availability than all that are ranked before them, as far as the best.
 // No other mix can earn a row, since an earlier one that's as good has had its turn.
 //
 // Solving a mix is what takes the time, so none is solved that costs more than one that meets the
 // target.
-fn find_leaders(plan: Plan, prices: Prices) -> List<Mix> {
-  require prices.bays.size == plan.stations.size
+fn find_leaders(plan: Plan, mixes: [Option]) -> List<Mix> {
+  proved require every mix in mixes { mix.bays.size == plan.stations.size }
+  proved require every later in 0..mixes.size {
+    every at in 0..later { mixes[at].cost <= mixes[later].cost }
+  }
+
   claim every mix in result {
-    is_mix(mix.option, prices)
+    mixes.has(mix.option)
       and mix.outcome.availability == circulation.availability(plan.expanded(mix.option))
       and mix.outcome.meets_target == not is_less(mix.outcome.availability, plan.target)
   }
 
-  claim every rival: Option {
-    if is_mix(rival, prices) and circulation.availability(plan.expanded(rival)) returns share {
+  claim every rival in mixes {
+    if circulation.availability(plan.expanded(rival)) returns share {
       result.last() is some(best) and stays_best(best, rival.cost, share, plan.target)
     }
   }
 
   var leaders = List<Mix>(), solved = Set<(Size, List<convolution.Station>)>()
-  mixes = pricing.all_mixes(prices)
   for at, option in mixes {
     invariant every mix in leaders {
-      is_mix(mix.option, prices)
+      mixes.has(mix.option)
         and mix.outcome.availability == circulation.availability(plan.expanded(mix.option))
         and mix.outcome.meets_target == not is_less(mix.outcome.availability, plan.target)
     }

@@ -42,7 +42,7 @@ test "bays that no truck could use aren't bought, even if they're free or nothin
 
 // Every truck is driven and has a bay, so each spare multiplies the chance of falling short by the
 // share of its time that a truck is in the shop.
-fn spare_rows(shop_time: Str, promise: Int) -> List<Text> {
+fn spare_rows(shop_time: Str, promise: Int, budget: Str? = none) -> List<Text> {
   rows("""
     fleet 1
     promise {promise} on road
@@ -52,6 +52,7 @@ fn spare_rows(shop_time: Str, promise: Int) -> List<Text> {
     route road -> shop 1
     route shop -> road 1
     price trucks 1 up to 5
+    {budget.map(amount => "budget {amount}") else ""}
     """)
     .map(row => row.cut('.').0)
 }
@@ -64,4 +65,10 @@ test "a row takes exactly nine tenths of the row above's chance, and the best al
 
 test "if no mix gains anything, the first is the best" {
   expect spare_rows("1d", promise: 7) == ["1"]
+}
+
+test "the best mix that the budget pays for has a row, even if it had none without a budget" {
+  expect spare_rows("99d", promise: 1, budget: "3.99") == ["3"]
+  expect spare_rows("9.00000000000000000001d", promise: 1, budget: "3") == ["2", "3"]
+  expect spare_rows("9d", promise: 1, budget: "0.99").is_empty()
 }
