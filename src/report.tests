@@ -19,6 +19,7 @@ data Depot {
   promise: Int,
   offers: List<Offer>,
   quotes: [Quote?; 3],
+  budget: Int? = none,
 }
 
 const names = ["road", "shop", "wash"]
@@ -83,6 +84,7 @@ fn Depot.text(self, target: Ratio, seed: u64) -> Text {
     lines.push("price {thing} {quote.unit} up to {quote.limit}{setup}")
   }
 
+  if @budget is some(amount) { lines.push("budget {amount}") }
   rng.shuffle(edit lines)
   for offer in @offers {
     var additions = List<Text>()
@@ -160,6 +162,10 @@ data Row { offer: Offer, cost: Int, chances: Chances }
 
 fn Row.meets(self, target: Ratio) -> Bool { not @chances.kept.is_below(target) }
 
+fn Depot.within_budget(self, rows: [Row]) -> List<Row> {
+  rows.filter(row => not (@budget is some(amount) and row.cost > amount))
+}
+
 // Every mix is solved, and then they're ranked.
 fn Depot.ranked_mixes(self, order: [Int]) -> List<Row> {
   limits = @quotes.map(quote => quote?.limit else 0)
@@ -220,7 +226,8 @@ fn table_lines(heading: Str, rows: [Row], order: [Int], target: Ratio) -> List<T
 
 // `rows` has the offers as they're listed, and then all the mixes as they're ranked.
 fn Depot.advice_line(self, rows: [Row], order: [Int], now: Chances, target: Ratio) -> Text {
-  meeting = rows.filter(row => row.meets(target))
+  meeting = @within_budget(rows).filter(row => row.meets(target))
+  scope = if rows.any(row => row.meets(target)) { " within the budget" } else { "" }
   cheapest = meeting.filter(row => not meeting.any(other => other.cost < row.cost))
   best =
     cheapest.filter(row => not cheapest.any(other => row.chances.kept.is_below(other.chances.kept)))
@@ -229,9 +236,9 @@ fn Depot.advice_line(self, rows: [Row], order: [Int], now: Chances, target: Rati
   } else if best.first() is some(row) {
     "Recommended: {row.offer.name(order)}, for {row.cost}.00"
   } else if @quotes.all(quote => quote is none) {
-    "No listed option meets the target"
+    "No listed option{scope} meets the target"
   } else {
-    "No listed option or priced mix meets the target"
+    "No listed option or priced mix{scope} meets the target"
   }
 }
 
@@ -304,7 +311,8 @@ fn Depot.check_report(self, aim: u8, nudge: Nudge, seed: u64) {
   ranked = @ranked_mixes(order)
   rows = offered + ranked
   target = nudged((rows.get(Int(aim) % (rows.size + 1))?.chances else now).kept, nudge)
-  shown = shown_mixes(ranked, now, target)
+  listed = @within_budget(offered)
+  shown = shown_mixes(@within_budget(ranked), now, target)
 
   // Blank lines and the widths of columns are left to main.tests.
   printed = write(plan_file.parse(@text(target, seed)), with_fractions: true)
@@ -321,10 +329,11 @@ fn Depot.check_report(self, aim: u8, nudge: Nudge, seed: u64) {
 
   expected += @station_lines(states, order, printed[4..])
   expected.push(@bottleneck_line(states, order))
-  expected += table_lines("Option", offered.sorted_by(row => row.cost), order, target)
+  if @budget is some(amount) { expected.push("Budget: {amount}.00") }
+  expected += table_lines("Option", listed.sorted_by(row => row.cost), order, target)
   expected += table_lines("Mix", shown, order, target)
   expected.push(@advice_line(rows, order, now, target))
-  expected += @exact_lines(states, order, now, offered + shown)
+  expected += @exact_lines(states, order, now, listed + shown)
   expect printed == expected
 }
 
@@ -363,4 +372,23 @@ test "the whole report agrees with ranking every mix" (
 
     Depot(drafts, fleet, promise, offers, given).check_report(aim, nudge, seed)
   }
+}
+
+// An offer costs up to 2 and a mix up to 18, so most of these budgets leave something out.
+type Budget = Int where 0 <= it <= 8
+
+test "the whole report agrees with striking out what's over the budget" (
+  drafts: [Draft; 3],
+  fleet: Fleet,
+  promise: Fleet,
+  offers: [Offer?; 3],
+  quotes: [Quote; 3],
+  budget: Budget,
+  aim: u8,
+  nudge: Nudge,
+  seed: u64,
+) {
+  priced = Depot(drafts, fleet, promise, offers, [quotes[0], quotes[1], quotes[2]])
+  Depot { ..priced, budget }.check_report(aim, nudge, seed)
+  Depot { ..priced, quotes: [none, none, none], budget: budget % 3 }.check_report(aim, nudge, seed)
 }
