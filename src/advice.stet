@@ -7,8 +7,8 @@ import ./ratio { Ratio, is_less }
 import ./search { Mix }
 
 // `buy` holds a position in the advice's options, and `buy_mix` one in its mixes. `over_budget`
-// means that the target can be met, but only for more than the budget.
-pub type Verdict = already_met | buy(Size) | buy_mix(Size) | over_budget | out_of_reach
+// holds an option or a mix that meets the target, when none within the budget does.
+pub type Verdict = already_met | buy(Size) | buy_mix(Size) | over_budget(Option) | out_of_reach
 
 // The outcome as things stand, and with each of the `options` that the budget pays for. `mixes` has
 // those that are shown, and ends with the best.
@@ -42,12 +42,22 @@ pub spec fn undercuts(
     and (rival_cost < cost or (rival_cost == cost and is_less(chosen, rival)))
 }
 
+pub spec fn is_offered(option: Option, plan: Plan) -> Bool {
+  plan.options.has(option) or (plan.prices is some(prices) and is_mix(option, prices))
+}
+
 pub fn advise(plan: Plan) -> Advice {
   claim result.current.availability == circulation.availability(plan)
   claim result.options == plan.options.filter(option => plan.can_afford(option.cost))
   claim result.with_options.size == result.options.size
   claim every at, option in result.options {
     result.with_options[at].availability == circulation.availability(plan.expanded(option))
+  }
+
+  // Nothing that's shown costs more than the budget, and only what's shown is ever recommended.
+  claim if plan.budget is some(budget) {
+    (every option in result.options { option.cost <= budget })
+      and every mix in result.mixes { mix.option.cost <= budget }
   }
 
   // Each outcome is judged by its exact availability, and one that equals the target meets it.
@@ -77,9 +87,24 @@ pub fn advise(plan: Plan) -> Advice {
     }
   }
 
-  // The planner is never turned away while some option would do.
-  claim if result.verdict is :over_budget | :out_of_reach {
+  // The planner is never turned away while some option that's shown would do.
+  claim if result.verdict is :over_budget(_) | :out_of_reach {
     every outcome in result.with_options { not outcome.meets_target }
+  }
+
+  // Nor is the planner told that nothing meets the target while an option does, at any cost.
+  claim every option in plan.options {
+    if result.verdict is :out_of_reach
+        and circulation.availability(plan.expanded(option)) returns share {
+      is_less(share, plan.target)
+    }
+  }
+
+  // The budget is only blamed if something that costs more does meet the target.
+  claim if result.verdict is :over_budget(dearer) {
+    is_offered(dearer, plan)
+      and not plan.can_afford(dearer.cost)
+      and not is_less(circulation.availability(plan.expanded(dearer)), plan.target)
   }
 
   // A mix that's shown is within the limits, costs what the prices add up to, and is judged as a
@@ -127,7 +152,7 @@ pub fn advise(plan: Plan) -> Advice {
           result.mixes[at].outcome.availability,
           plan.target,
         )
-        :over_budget => is_less(availability, plan.target) or not plan.can_afford(rival.cost)
+        :over_budget(_) => is_less(availability, plan.target) or not plan.can_afford(rival.cost)
         :out_of_reach => is_less(availability, plan.target)
       }
     }
@@ -142,27 +167,52 @@ pub fn advise(plan: Plan) -> Advice {
 
   mixes = plan.prices.map(prices => search.mixes_to_show(plan, prices, current)) else []
   var verdict = choose(options, with_options, mixes, plan.target)
-  if verdict is :out_of_reach and is_met_over_budget(plan) { verdict = :over_budget }
+  if verdict is :out_of_reach and met_over_budget(plan) is some(dearer) {
+    verdict = :over_budget(dearer)
+  }
+
   Advice { current, options, with_options, mixes, verdict }
 }
 
-// Whether something that the budget can't pay for meets the target.
-fn is_met_over_budget(plan: Plan) -> Bool {
-  if plan.budget is none { return false }
-  for option in plan.options {
-    if not plan.can_afford(option.cost) and assess(plan.expanded(option)).meets_target {
-      return true
+// An option or a mix that meets the target, and that the budget can't pay for.
+fn met_over_budget(plan: Plan) -> Option? {
+  claim if result is some(dearer) {
+    is_offered(dearer, plan)
+      and not plan.can_afford(dearer.cost)
+      and not is_less(circulation.availability(plan.expanded(dearer)), plan.target)
+  }
+
+  claim every option: Option {
+    if result is none
+        and is_offered(option, plan)
+        and not plan.can_afford(option.cost)
+        and circulation.availability(plan.expanded(option)) returns share {
+      is_less(share, plan.target)
     }
   }
 
-  plan.prices is some(prices) and search.is_met_over_budget(plan, prices)
+  if plan.budget is none { return none }
+  for at, option in plan.options {
+    invariant every earlier in plan.options[..at] {
+      if not plan.can_afford(earlier.cost)
+          and circulation.availability(plan.expanded(earlier)) returns share {
+        is_less(share, plan.target)
+      }
+    }
+
+    if not plan.can_afford(option.cost) and assess(plan.expanded(option)).meets_target {
+      return option
+    }
+  }
+
+  search.met_over_budget(plan, try plan.prices)
 }
 
 // The better of the cheapest option and the best mix that meet the target. The option wins a tie.
 fn choose(options: [Option], outcomes: [Outcome], mixes: [Mix], target: Ratio) -> Verdict {
   require outcomes.size == options.size
   claim match result {
-    :already_met | :over_budget => false
+    :already_met | :over_budget(_) => false
     :buy(at) => cheapest(options, outcomes) == at
     :buy_mix(at) => at == mixes.size - 1
     :out_of_reach => cheapest(options, outcomes) is none

@@ -69,14 +69,14 @@ test "an option may cost the whole budget, and not a cent more" {
   options = ["200 trucks +2", "10 shop +1", "100 trucks +1"]
   expect verdict_within("200", "99%", options) == :buy(2)
   expect verdict_within("100", "99%", options) == :buy(1)
-  expect verdict_within("99.99", "99%", options) == :over_budget
+  expect verdict_within("99.99", "99%", options) is :over_budget(_)
   expect verdict_within("0", "99%", ["0 trucks +1"]) == :buy(0)
 }
 
 test "the budget is only blamed if a larger one would do" {
   options = ["200 trucks +2", "100 trucks +1"]
   budget = each("0", "100")
-  expect verdict_within(budget, "1110/1111", options) == :over_budget
+  expect verdict_within(budget, "1110/1111", options) is :over_budget(_)
   expect verdict_within(budget, "99.91%", options) == :out_of_reach
   expect verdict_within(budget, "10/11", options) == :already_met
 }
@@ -88,7 +88,7 @@ test "an option over the budget isn't solved if one within it will do" {
 test "a mix may cost the whole budget, counting its setup, and not a cent more" {
   lines = ["1 shop +1\nprice trucks 5 up to 2 setup 2"]
   expect verdict_within("7", "99%", lines) == :buy_mix(0)
-  expect verdict_within("6.99", "99%", lines) == :over_budget
-  expect verdict_within("11.99", "1110/1111", lines) == :over_budget
+  expect verdict_within("6.99", "99%", lines) is :over_budget(_)
+  expect verdict_within("11.99", "1110/1111", lines) is :over_budget(_)
   expect verdict_within(each("0", "11.99", "12"), "99.91%", lines) == :out_of_reach
 }

@@ -37,9 +37,13 @@ pub data Plan {
 }
   where stations.size > 0,
     routing.shares.size == stations.size,
+    options.all(option => option.bays.size == stations.size),
     if prices is some(given) { given.bays.size == stations.size }
 
 pub fn Plan.can_afford(self, cost: Money) -> Bool {
+  // Only what costs more than a budget is ruled out.
+  claim result == not (@budget is some(most) and cost.units > most.units)
+
   budget = @budget else return true
   cost <= budget
 }

@@ -187,7 +187,7 @@ fn recommendation(plan: Plan, advised: Advice) -> Text {
     :already_met => "Recommended: nothing, since the fleet already meets the target"
     :buy(at) => purchase_line(plan, advised.options[at])
     :buy_mix(at) => purchase_line(plan, advised.mixes[at].option)
-    :over_budget => "No {choices} within the budget meets the target"
+    :over_budget(_) => "No {choices} within the budget meets the target"
     :out_of_reach => "No {choices} meets the target"
   }
 }

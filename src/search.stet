@@ -57,12 +57,28 @@ pub fn mixes_to_show(plan: Plan, prices: Prices, current: Outcome) -> List<Mix> 
   shown
 }
 
-// Whether a mix that the budget can't pay for meets the target.
-pub fn is_met_over_budget(plan: Plan, prices: Prices) -> Bool {
+// The best mix that the budget can't pay for, if it meets the target.
+pub fn met_over_budget(plan: Plan, prices: Prices) -> Option? {
   require prices.bays.size == plan.stations.size
+  claim if result is some(mix) {
+    is_mix(mix, prices)
+      and not plan.can_afford(mix.cost)
+      and not is_less(circulation.availability(plan.expanded(mix)), plan.target)
+  }
+
+  claim every mix: Option {
+    if result is none
+        and is_mix(mix, prices)
+        and not plan.can_afford(mix.cost)
+        and circulation.availability(plan.expanded(mix)) returns share {
+      is_less(share, plan.target)
+    }
+  }
 
   dearer = pricing.all_mixes(prices).filter(mix => not plan.can_afford(mix.cost))
-  find_leaders(plan, dearer).last() is some(best) and best.outcome.meets_target
+  leaders = find_leaders(plan, dearer)
+  best = try leaders.last()
+  if best.outcome.meets_target { best.option } else { none }
 }
 
 // Whether the chance of falling short drops to nine tenths, or less.
