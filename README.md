@@ -51,6 +51,7 @@ whole plan.
 | `route inspection -> workshop 40%` | The share of the trucks leaving one station that go to another, or back to the same one. |
 | `option cost 205000 trucks +1 workshop +1` | An expansion: its cost, with up to two decimals, and the trucks and bays that it adds. List as many as you like. |
 | `price workshop 120000 up to 3 setup 40000` | The price of each extra bay at a station off the road, or with `price trucks`, of each spare truck. The limit is from 1 to 500. `setup` is optional, and is paid once if any are bought. |
+| `budget 250000` | The most that you can spend, written as a cost is. It's optional, and may be 0. |
 
 A share is written as `40%`, `0.4` or `2/5`. The shares leaving each station have to total exactly
 one, so write thirds as `1/3`. The road's time is how long a truck works before it comes in. If the
@@ -78,6 +79,22 @@ The table shows what each further sum buys. Each row cuts the chance of falling 
 tenth, except that the last is always the best mix: the cheapest that meets the target or, if none
 does, the cheapest with the most availability. [NOTES.md](NOTES.md) has the rules for ties.
 
+## Budget
+With a budget, every option and mix that costs more, counting its setup, is left out of the tables,
+`--exact` and the recommendation. The table of mixes then ends with the best that you can pay for. Add
+`budget 200000` to the prices above, and the report ends with:
+
+    Budget: 200,000.00
+
+    Mix                      Cost  Falls short  Availability  Target
+    1 spare truck       85,000.00     17.6544%      82.3456%  missed
+    1 bay at workshop  160,000.00      8.5522%      91.4478%  missed
+
+    No listed option or priced mix within the budget meets the target
+
+That line says `within the budget` only if something dearer does meet the target. Without those
+words, no budget would be enough for what the plan lists and prices.
+
 ## Time
 Time grows with the cube of the fleet. A depot with five stations and three options takes a few
 hundredths of a second for 100 trucks, 2 seconds for 1,000 and over a minute for 3,000. Unlimited
@@ -92,6 +109,10 @@ about 2 minutes,** even if a listed option meets it. The same limits take 4 seco
 trucks. A thing that's free or nearly so is tried in every amount: at 120 trucks, free wash bays up to
 500 take 4 seconds, and free trucks up to 500 nearly a minute.
 
+What's over the budget is only solved if nothing within it meets the target, to find out whether more
+money would help. So a budget that's too small saves no time: with one, the plan above still takes
+about 2 minutes if no mix meets its target.
+
 ## What's proved, and what's tested
 Proved, for every run that finishes without a panic:
 - Routing is refused for its totals exactly when the shares leaving some station don't total one.
@@ -104,15 +125,20 @@ Proved, for every run that finishes without a panic:
   digits, and each is less than 0.001 from its exact value.
 - A station counts as the bottleneck exactly when it's off the road, has limited bays, and no other
   such station's bays are busier.
+- No option or mix that's shown or recommended costs more than the budget. Every listed option that
+  costs no more is kept.
 - What's recommended meets the target, and no cheaper listed option or mix within the limits does.
   Nor does one of the same cost have more availability. A listed option wins a tie with a mix, and
   the first listed wins a tie between options. The advice is to buy nothing exactly when the fleet
-  already meets the target, and that nothing meets it only if no option or mix does. Each option is
-  judged with just the trucks and bays that it lists.
+  already meets the target, and that nothing meets it only if no option or mix does, at any cost.
+  Each option is judged with just the trucks and bays that it lists.
+- The advice is that nothing within the budget meets the target only if that's so, and a dearer option
+  or mix does meet it.
 - A mix that's shown is within the limits, buys something, costs exactly what the prices add up to,
   and has the availability that it would have as a listed option.
-- The search ends with a best mix. Every cheaper mix misses the target and has less availability,
-  and none of the same cost has more. If it misses the target, no mix at all has more.
+- If the budget pays for any mix, the search ends with a best one. Every cheaper mix misses the target
+  and has less availability, and none of the same cost has more. If it misses the target, no mix
+  within the budget has more.
 - `meets` or `misses`, and `met` or `missed`, are the verdicts that the recommendation went by. They
   come from the exact availability, and one that equals the target meets it.
 - The printed digits never make a chance of falling short look smaller, or an availability larger,
@@ -130,9 +156,11 @@ rely on the claims of the standard library and its big integers. These are only 
 - Which mixes get a row before the best, and which wins a tie in both cost and availability.
 - That Gordon and Newell's weights give the long-run chances. That's their theorem.
 - Putting each result in its place in the report, and naming the bottleneck and the recommendation.
-- The printed target, costs, totals and busy bays, the fractions of `--exact`, and the exit codes.
+- That a plan without a budget gets the report that it did before there were budgets.
+- The printed target, budget, costs, totals and busy bays, the fractions of `--exact`, and the exit codes.
 - That a run finishes, and doesn't panic.
 
 The tests solve small random plans independently, as a Markov chain in exact arithmetic, and compare
 every line of the report with that. Their targets are at an availability, or a hair to either side.
-For plans with prices, they solve and rank every mix.
+For plans with prices, they solve and rank every mix, and with a budget, they strike out the dearer
+rows.

@@ -52,9 +52,25 @@ END
 timeout 5 "$PROGRAM" plan > out
 diff expected out
 
+# With a cent too little for that answer, the search still ends there, and doesn't show it.
+{ cat plan; echo 'budget 209999.99'; } | timeout 5 "$PROGRAM" > out
+cat > expected <<END
+Budget: 209,999.99
+
+Mix                                        Cost  Falls short  Availability  Target
+1 bay at inspection                   60,000.00      3.2593%      96.7407%  missed
+1 spare truck                         85,000.00      2.5015%      97.4985%  missed
+1 spare truck + 1 bay at inspection  145,000.00      2.1335%      97.8665%  missed
+1 bay at workshop                    150,000.00      1.2327%      98.7673%  missed
+1 bay at workshop + 1 bay at wash    195,000.00      1.2208%      98.7792%  missed
+
+No listed option or priced mix within the budget meets the target
+END
+sed -n '/^Budget/,$p' out | diff expected -
+
 # None of these 20,000 mixes can meet the target, so the search goes through them all. The last
 # has the most availability.
-"$PROGRAM" > out <<END
+cat > plan <<END
 fleet 3
 promise 2 on road
 target 100%
@@ -68,6 +84,13 @@ price trucks 100 up to 112
 price shop 10 up to 58
 price wash 1 up to 2 setup 0.50
 END
+"$PROGRAM" plan > out
 tail -n 3 out | head -n 1 |
   grep -qx '112 spare trucks + 58 bays at shop + 2 bays at wash  *11,782.50  *0.0001%  *99.9999%  missed'
+[ "$(tail -n 1 out)" = 'No listed option or priced mix meets the target' ]
+
+# A budget that pays for about half of them isn't blamed, since none of the rest would do either.
+{ cat plan; echo 'budget 6022.50'; } | "$PROGRAM" > out
+tail -n 3 out | head -n 1 |
+  grep -qx '59 spare trucks + 12 bays at shop + 2 bays at wash  *6,022.50  *0.0001%  *99.9999%  missed'
 [ "$(tail -n 1 out)" = 'No listed option or priced mix meets the target' ]
