@@ -114,48 +114,51 @@ money would help. So a budget that's too small saves no time: with one, the plan
 about 2 minutes if no mix meets its target.
 
 ## What's proved, and what's tested
-Proved, for every run that finishes without a panic:
-- Routing is refused for its totals exactly when the shares leaving some station don't total one.
-- The network that's solved is the plan's, given the two checks below. Each station serves as many
-  trucks at once as the plan says, and its load is such that, at the plan's times and shares, as
-  many trucks reach it as leave it.
-- The chance of falling short, the expected trucks and how busy the bays are equal the averages over
-  every distribution of the fleet in that network, at Gordon and Newell's weights.
+The proofs begin at the plan as it was read, and hold for every run that finishes without a panic.
+They cover the results and the advice, but not how those are put together into a report. They rely on
+the claims of the standard library and its big integers.
+
+Proved of the numbers:
+- The check on the routing's totals fails exactly when the shares leaving some station don't total one.
+- What's solved has the plan's bays, times and shares. That rests on the two checks further down.
+- The chance of falling short, the expected trucks and how busy the bays are count every distribution
+  of the fleet, each at the weight that Gordon and Newell's formula gives it.
 - The expected numbers of trucks at all stations add up to exactly the fleet. So do their printed
   digits, and each is less than 0.001 from its exact value.
+- Rounding never makes a chance of falling short look smaller, or an availability larger, and changes
+  them by less than 0.0001%.
 - A station counts as the bottleneck exactly when it's off the road, has limited bays, and no other
   such station's bays are busier.
+
+Proved of the advice, where a mix is any that your limits allow:
+- Each option and mix is judged with just the trucks and bays that it adds.
+- `meets` or `misses`, and `met` or `missed`, go by the exact availability, as the advice does. An
+  availability that equals the target meets it.
+- The advice is to buy nothing exactly when the fleet already meets the target.
+- What's recommended meets the target, and no cheaper listed option or mix does. None of the same cost
+  has more availability. In a tie, a listed option beats a mix, and an earlier option beats a later.
 - No option or mix that's shown or recommended costs more than the budget. Every listed option that
   costs no more is kept.
-- What's recommended meets the target, and no cheaper listed option or mix within the limits does.
-  Nor does one of the same cost have more availability. A listed option wins a tie with a mix, and
-  the first listed wins a tie between options. The advice is to buy nothing exactly when the fleet
-  already meets the target, and that nothing meets it only if no option or mix does, at any cost.
-  Each option is judged with just the trucks and bays that it lists.
-- The advice is that nothing within the budget meets the target only if that's so, and a dearer option
-  or mix does meet it.
+- The advice is that nothing meets the target only if no listed option or mix does, at any cost.
+- The advice is that nothing within the budget meets it only if that's so, and something dearer does.
 - A mix that's shown is within the limits, buys something, costs exactly what the prices add up to,
   and has the availability that it would have as a listed option.
-- If the budget pays for any mix, the search ends with a best one. Every cheaper mix misses the target
-  and has less availability, and none of the same cost has more. If it misses the target, no mix
-  within the budget has more.
-- `meets` or `misses`, and `met` or `missed`, are the verdicts that the recommendation went by. They
-  come from the exact availability, and one that equals the target meets it.
-- The printed digits never make a chance of falling short look smaller, or an availability larger,
-  and are less than 0.0001% from the exact value.
+- The search finds the best mix within any budget: the cheapest that meets the target or, if none
+  does, the cheapest with the most availability. None of the same cost has more. Unless that mix is
+  recommended, it's only tested that the table of mixes ends with it.
 
 Checked on every run, which panics if one fails:
-- The visits that are worked out from the routing bring as many trucks to each station as leave it.
-  The check is proved right, and the elimination that finds the visits is only tested.
-- A common divisor that's cancelled leaves no remainder, since the library's `gcd` isn't proved.
+- As many trucks reach each station as leave it, at the rates of visits that were worked out from the
+  routing. The check is proved right, and working out the rates is only tested.
+- Reducing a fraction leaves no remainder. The library's `gcd` isn't proved.
 
-The proofs begin at the plan as it was read, and end at the report's single cells and lines. They
-rely on the claims of the standard library and its big integers. These are only tested:
-- Reading the plan, and refusing it for anything but its totals, such as trucks that are stranded, too
-  many mixes or too dear a one.
-- Which mixes get a row before the best, and which wins a tie in both cost and availability.
+Only tested:
+- Reading the plan, including its budget, and refusing it for anything but its totals, such as trucks
+  that are stranded, too many mixes or too dear a one.
+- Which mixes get a row before the best, and which mix wins a tie in both cost and availability.
 - That Gordon and Newell's weights give the long-run chances. That's their theorem.
-- Putting each result in its place in the report, and naming the bottleneck and the recommendation.
+- Putting each result in its place in the report, and naming the bottleneck.
+- Putting the advice into words: what the last line names, and whether it says `within the budget`.
 - That a plan without a budget gets the report that it did before there were budgets.
 - The printed target, budget, costs, totals and busy bays, the fractions of `--exact`, and the exit codes.
 - That a run finishes, and doesn't panic.
