@@ -677,3 +677,17 @@ test "doesn't say that no mix meets the target if one over the budget does" with
     expect_lines("{plan}target 100%", ["No listed option or priced mix meets the target"])
   })
 }
+
+test "refuses a stray plus in a count" with scenarios {
+  (plan, line) = each(
+    ("{one_truck}option cost 100 trucks ++5\n", 8),
+    ("{one_truck.replace("shop bays 1", "shop bays +2")}", 5),
+    ("{one_truck}price trucks 100 up to +3\n", 8),
+  )
+
+  with_tool(() => {
+    result = run_command("", input: plan)
+    expect result.exit_code == 1 and result.stdout == ""
+    expect result.stderr.starts_with("spare-trucks: line {line}: ")
+  })
+}

@@ -98,6 +98,35 @@ test "refuses a count that's out of range" {
     == "4: `{count}` isn't a whole number from 1 to 4294967295"
 }
 
+// Every place where a plan has a count, by the text that comes just before it.
+table CountPlace | before: Str  | line: Size {
+  fleet          | "fleet "     | 1
+  promise        | "promise "   | 2
+  bays           | "shop bays " | 4
+  extra_bays     | "shop +"     | 9
+  extra_trucks   | "trucks +"   | 9
+  limit          | "up to "     | 10
+}
+
+fn CountPlace.parse_with(self, prefix: Str) -> Plan {
+  parse("{sample}\nprice trucks 100 up to 3".replace(@before, "{@before}{prefix}"))
+}
+
+test "refuses a count with a sign, wherever it stands, and names its line" {
+  place = each(CountPlace.all)
+  _ = place.parse_with(each("+", "+0", "0+", "++", "-", "+-", "\u{ff0b}")) catch e {
+    expect e.line == place.line
+    return
+  }
+
+  panic("the plan was accepted")
+}
+
+test "a count may have leading zeros" {
+  place = each(CountPlace.all)
+  expect place.parse_with("0".repeat(each(1, 40))) == place.parse_with("")
+}
+
 test "accepts the largest count and the longest number, and no more digits" {
   expect parse(sample.replace("fleet 5", "fleet 4294967295")).fleet == 4_294_967_295
   expect refusal("99.5%", "0.{"9".repeat(4999)}") == "accepted"
