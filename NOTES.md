@@ -23,6 +23,8 @@
    availability that it would have as a listed option.
 8. No option or mix that I'm shown or recommended costs more than my budget.
 9. A plan without a budget gets the same report as it did before there were budgets, and as quickly.
+10. My plan is refused if a count isn't digits alone, which may have leading zeros. The only sign is
+    the single `+` that an option puts before each of its counts.
 
 ## Other rules
 - The road's bays decide whether spares wear. Trucks beyond its bays stand by, and don't.

@@ -53,6 +53,8 @@ whole plan.
 | `price workshop 120000 up to 3 setup 40000` | The price of each extra bay at a station off the road, or with `price trucks`, of each spare truck. The limit is from 1 to 500. `setup` is optional, and is paid once if any are bought. |
 | `budget 250000` | The most that you can spend, written as a cost is. It's optional, and may be 0. |
 
+A count is digits alone. The only sign is the single `+` that an option puts before each of its counts.
+
 A share is written as `40%`, `0.4` or `2/5`. The shares leaving each station have to total exactly
 one, so write thirds as `1/3`. The road's time is how long a truck works before it comes in. If the
 road has as many bays as trucks are promised, spares stand by without wearing, and count as being on

@@ -688,6 +688,7 @@ test "refuses a stray plus in a count" with scenarios {
   with_tool(() => {
     result = run_command("", input: plan)
     expect result.exit_code == 1 and result.stdout == ""
-    expect result.stderr.starts_with("spare-trucks: line {line}: ")
+    expect result.stderr
+      == "spare-trucks: line {line}: a count is digits alone, so there's a `+` too many\n"
   })
 }

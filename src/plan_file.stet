@@ -238,7 +238,11 @@ fn Line.position(self, stations: [Station], name: Str) -> Size {
 
 // Counts fit in 32 bits so that their sums can't overflow. No computer could weigh a larger fleet.
 fn Line.count(self, word: Str, most: Size = u32.max_value()) -> Count {
-  if word.to_int() is some(count) and 1 <= count <= most { return count }
+  if word.parse_digits(10) is some(count) and 1 <= count <= most { return count }
+  if word.starts_with("+") {
+    fail @refusal("a count is digits alone, so there's a `+` too many")
+  }
+
   fail @refusal("`{word}` isn't a whole number from 1 to {most}")
 }
 
