@@ -1,21 +1,4 @@
 import ./markov { Draft, Few, Place }
-import ./routing { Routing }
-
-fn plan_of(places: [Place], fleet: Count, promise: Count) -> Plan {
-  Plan {
-    fleet,
-    promise,
-    target: Ratio(1, 2),
-    stations: places.map(place => Station {
-      name: "any",
-      bays: if place.bays is some(bays) { :limited(bays) } else { :unlimited },
-      minutes: Ratio(place.minutes),
-    }),
-    routing: Routing(
-      places.map(place => place.parts.map(parts => Ratio(parts, place.parts.sum())))
-    ),
-  }
-}
 
 type StationCount = Int where 1 <= it <= 4
 
@@ -27,7 +10,7 @@ test "matches the Markov chain" (
 ) {
   places = markov.places_from(drafts[..count])
   states = markov.long_run(places, fleet)
-  plan = plan_of(places, fleet, promise)
+  plan = markov.plan_of(places, fleet, promise)
   kept = markov.average(states, trucks => if trucks[0] >= promise { 1 } else { 0 })
   expect availability(plan).equals(kept)
 
@@ -52,7 +35,7 @@ test "the machine repair problem, by hand" {
     Place { bays: 1, minutes: 10, parts: [0, 1] },
     Place { bays: 1, minutes: 1, parts: [1, 0] },
   ]
-  expect availability(plan_of(places, fleet: 2, promise: 1)).equals(Ratio(110, 111))
+  expect availability(markov.plan_of(places, fleet: 2, promise: 1)).equals(Ratio(110, 111))
 }
 
 // The stations form a ring, and each pair is its bays and minutes.
@@ -63,7 +46,7 @@ fn bottlenecks(ring: [(Int?, Int)]) -> List<Int> {
     parts: List.filled_by(ring.size, to => if to == (at + 1) % ring.size { 1 } else { 0 }),
   })
 
-  found = solve(plan_of(places, fleet: 4, promise: 1))
+  found = solve(markov.plan_of(places, fleet: 4, promise: 1))
   List.filled_by(ring.size, at => at).filter(at => found.is_bottleneck(at))
 }
 

@@ -692,3 +692,36 @@ test "refuses a stray plus in a count" with scenarios {
       == "spare-trucks: line {line}: a count is digits alone, so there's a `+` too many\n"
   })
 }
+
+test "a mix that's a hair under the target misses it" with scenarios {
+  plan = one_truck.replace("90%", "0.9333333333333333333333333333333333333334")
+  expected = """
+    Promise: 1 on road, from a fleet of 1
+    Chance of falling short: 33.3334%
+    Availability: 66.6666%, which misses the target of 93.33333333333333333333333333333333333334%
+
+    Station  Bays  Expected trucks  Bays busy
+    road        1            0.667      66.7%
+    shop        1            0.333      33.3%
+    Total                    1.000
+
+    Bottleneck: shop
+
+    Mix               Cost  Falls short  Availability  Target
+    1 spare truck   100.00     14.2858%      85.7142%  missed
+    2 spare trucks  200.00      6.6667%      93.3333%  missed
+    3 spare trucks  300.00      3.2259%      96.7741%  met
+
+    Recommended: 3 spare trucks, for 300.00
+
+    Exact chance of falling short: 1/3
+    Exact expected trucks at road: 2/3
+    Exact expected trucks at shop: 1/3
+    Exact chance of falling short with 1 spare truck: 1/7
+    Exact chance of falling short with 2 spare trucks: 1/15
+    Exact chance of falling short with 3 spare trucks: 1/31
+
+    """
+
+  with_tool(() => expect_report("--exact", "{plan}price trucks 100 up to 010\n", expected))
+}

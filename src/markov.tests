@@ -1,7 +1,10 @@
 // A slow model that knows nothing of visits, product forms or convolutions. It follows single
 // trucks from station to station as a Markov chain, and solves that exactly.
 import big { Integer, Nat }
+import ./convolution { Count }
+import ./plan { Plan, Station }
 import ./ratio { Ratio, nat }
+import ./routing { Routing }
 
 // `parts[to]` is in proportion to the share of trucks sent to each station. No bays means
 // unlimited.
@@ -107,4 +110,21 @@ pub fn places_from(drafts: [Draft]) -> List<Place> {
     )
     Place { bays: draft.bays.map(bays => Int(bays)), minutes: draft.minutes, parts }
   })
+}
+
+// The same places, as the program takes them.
+pub fn plan_of(places: [Place], fleet: Count, promise: Count) -> Plan {
+  Plan {
+    fleet,
+    promise,
+    target: Ratio(1, 2),
+    stations: places.map(place => Station {
+      name: "any",
+      bays: if place.bays is some(bays) { :limited(bays) } else { :unlimited },
+      minutes: Ratio(place.minutes),
+    }),
+    routing: Routing(
+      places.map(place => place.parts.map(parts => Ratio(parts, place.parts.sum())))
+    ),
+  }
 }

@@ -1,3 +1,5 @@
+import ./markov { Draft, Few }
+import ./plan { Price, not_for_sale }
 import ./plan_file
 
 // Each row's cost, spare trucks and extra bays.
@@ -71,4 +73,74 @@ test "the best mix that the budget pays for has a row, even if it had none witho
   expect spare_rows("99d", promise: 1, budget: "3.99") == ["3"]
   expect spare_rows("9.00000000000000000001d", promise: 1, budget: "3") == ["2", "3"]
   expect spare_rows("9d", promise: 1, budget: "0.99").is_empty()
+}
+
+type Fleet = Int where 1 <= it <= 20
+type Spares = Int where 0 <= it <= 12
+type Small = Int where 0 <= it <= 2
+data Quote { unit: Small, setup: Small, limit: Small }
+
+fn Quote.price(self) -> Price {
+  Price { unit: Money.units(@unit), setup: Money.units(@setup), limit: @limit }
+}
+
+// The table of mixes, when each is solved as a listed option would be, and then they're ranked.
+fn plain_rows(plan: Plan, prices: Prices) -> List<Mix> {
+  var ranked =
+    pricing.all_mixes(prices).map(option => Mix { option, outcome: assess(plan.expanded(option)) })
+  ranked.sort_with(
+    (a, b) => a.option.cost < b.option.cost
+      or (a.option.cost == b.option.cost and a.has_more_than(b))
+  )
+  most = ranked.find_where(mix => not ranked.any(other => other.has_more_than(mix))) else return []
+  best = ranked.find_where(mix => mix.outcome.meets_target) else most
+
+  var shown = List<Mix>(), above = assess(plan).availability.complement()
+  for mix in ranked[..best] {
+    short = mix.outcome.availability.complement()
+    if above.mul(Ratio(9)).is_below(short.mul(Ratio(10))) { continue }
+    shown.push(mix)
+    above = short
+  }
+
+  shown + [ranked[best]]
+}
+
+fn Mix.has_more_than(self, other: Mix) -> Bool {
+  other.outcome.availability.is_below(@outcome.availability)
+}
+
+// These fleets and limits are too large for the Markov chain in report.tests.
+test "the rows are those of solving each mix on its own" (
+  drafts: [Draft; 4],
+  fleet: Fleet,
+  promise: Few,
+  quotes: [Quote; 4],
+  spares: Spares,
+  aim: u16,
+) {
+  places = markov.places_from(drafts)
+  prices = Prices {
+    trucks: Price { ..quotes[0].price(), limit: spares },
+    bays: List.filled_by(4, at => if at == 0 or places[at].bays is none {
+      not_for_sale
+    } else {
+      quotes[at].price()
+    }),
+  }
+
+  // The target is exactly some mix's availability, or else out of reach.
+  draft = markov.plan_of(places, fleet, promise)
+  mixes = pricing.all_mixes(prices)
+  aimed = mixes.get(Int(aim) % (2 * mixes.size + 1))
+  target = aimed.map(mix => circulation.availability(draft.expanded(mix))) else Ratio(1)
+  plan = Plan { ..draft, target }
+
+  found = mixes_to_show(plan, prices, assess(plan))
+  expected = plain_rows(plan, prices)
+  expect found.map(mix => mix.option) == expected.map(mix => mix.option)
+  for at, mix in found {
+    expect mix.outcome.availability.equals(expected[at].outcome.availability)
+    expect mix.outcome.meets_target == expected[at].outcome.meets_target
+  }
 }
