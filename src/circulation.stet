@@ -112,7 +112,7 @@ fn usable_bays(station: Station, fleet: Count) -> Count {
 pub fn network(plan: Plan) -> List<convolution.Station> {
   claim is_network_of(result, plan)
 
-  visits = plan.routing.visits()
+  visits = plan.routing.visits
   bays = plan.stations.map(station => usable_bays(station, plan.fleet))
   work = List.filled_by(bays.size, at => work_per_bay(visits[at], plan.stations[at], bays[at]))
   loads = ratio.whole_proportions(work)

@@ -6,10 +6,12 @@ import ./fraction { Fraction }
 import ./ratio { Ratio }
 
 // `shares[from][to]` is the share of the trucks leaving one station that go to another. Trucks can
-// get from every station to every other.
-pub type Routing { pub readonly shares: List<List<Ratio>> }
+// get from every station to every other. `visits` is how often each station is visited for each
+// visit to station 0.
+pub type Routing { pub readonly shares: List<List<Ratio>>, pub readonly visits: List<Ratio> }
   // No truck is lost or made up on its way out of a station.
   claim every row in @shares { totals_one(row) }
+  claim balances(values(@visits), @shares)
 
 pub type Fault = bad_total(station: Size, total: Ratio) | no_way(from: Size, to: Size)
 
@@ -80,7 +82,7 @@ pub fn Routing.new(shares: [List<Ratio>]) -> Routing {
     fail Fault.no_way(station, 0)
   }
 
-  Routing { shares }
+  Routing { shares, visits: count_visits(shares) }
 }
 
 // The first station that no chain of links leads to from station 0.
@@ -99,15 +101,13 @@ fn first_unreached(count: Size, is_linked: fn(Size, Size) -> Bool) -> Size? {
   reached.find(false)
 }
 
-// How often each station is visited for each visit to station 0.
-//
 // This is the elimination of Grassmann, Taksar and Heyman, which never subtracts. It takes out one
 // station at a time, and sends the trucks that went there straight on to where they'd go next.
-pub fn Routing.visits(self) -> List<Ratio> {
+fn count_visits(shares: [List<Ratio>]) -> List<Ratio> {
   // This holds because the answer is checked, so the elimination needs no proof.
-  claim balances(values(result), @shares)
+  claim balances(values(result), shares)
 
-  var flow = copy @shares
+  var flow = copy shares
   for last in reverse 1..flow.size {
     leaving = total(flow[last][..last]).reduced()
     for from in 0..last {
@@ -124,17 +124,17 @@ pub fn Routing.visits(self) -> List<Ratio> {
   var visits: List<Ratio> = [Ratio(1)]
   for station in 1..flow.size { visits.push(arrivals(visits, flow, station)) }
 
-  if not @is_balanced(visits) { panic("as many trucks reach each station as leave it") }
+  if not is_balanced(visits, shares) { panic("as many trucks reach each station as leave it") }
   visits
 }
 
-fn Routing.is_balanced(self, visits: [Ratio]) -> Bool {
-  require visits.size == @shares.size
-  claim result == balances(values(visits), @shares)
+fn is_balanced(visits: [Ratio], shares: [List<Ratio>]) -> Bool {
+  require visits.size == shares.size
+  claim result == balances(values(visits), shares)
 
   for station, departures in visits {
-    arriving = arrivals(visits, @shares, station)
-    spec expected = inflow(values(visits), @shares, station, visits.size)
+    arriving = arrivals(visits, shares, station)
+    spec expected = inflow(values(visits), shares, station, visits.size)
     proof fraction.same_is_transitive(expected, arriving.value(), departures.value())
     if not arriving.equals(departures) { return false }
   }

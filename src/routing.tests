@@ -6,7 +6,7 @@ fn route(rows: [Str]) -> Routing {
 }
 
 fn visits_of(rows: [Str]) -> Text {
-  route(rows).visits().map(visits => visits.fraction_text()).join(" ")
+  route(rows).visits.map(visits => visits.fraction_text()).join(" ")
 }
 
 test "counts visits, with rework and loops" {
@@ -66,8 +66,8 @@ fn closure(links: [List<Int>]) -> List<List<Bool>> {
 
 test "the balance check rejects wrong visits" {
   routing = route(["0 1", "3/4 1/4"])
-  expect routing.is_balanced([Ratio(3), Ratio(4)])
-  expect not routing.is_balanced([Ratio(1), Ratio(1)])
+  expect is_balanced([Ratio(3), Ratio(4)], routing.shares)
+  expect not is_balanced([Ratio(1), Ratio(1)], routing.shares)
 }
 
 type Parts = Int where 0 <= it <= 3
@@ -79,7 +79,7 @@ test "whatever routing is accepted has balanced visits to every station" (table:
     return
   }
 
-  visits = routing.visits()
+  visits = routing.visits
   expect visits.size == 4 and not visits.any(count => count.is_zero())
-  expect routing.is_balanced(visits)
+  expect is_balanced(visits, routing.shares)
 }
