@@ -19,6 +19,7 @@ pub data Station { bays: Count, load: Nat } where not load.is_zero()
 pub type Tally =
   | all              // 1
   | short_of(Size)   // 1 if fewer trucks than this are on the road, or else 0
+  | at_least(Size)   // 1 if this many or more are on the road, or else 0
   | trucks_at(Size)  // the number of trucks at this station
   | busy_at(Size)    // the number of busy bays at this station
 
@@ -56,6 +57,7 @@ pub spec fn factor(tally: Tally, position: Int, station: Station, trucks: Int) -
   match tally {
     :all => 1
     :short_of(promise) => if position == 0 and trucks >= promise { 0 } else { 1 }
+    :at_least(promise) => if position == 0 and trucks < promise { 0 } else { 1 }
     :trucks_at(counted) => if position == counted { trucks } else { 1 }
     :busy_at(counted) => if position == counted { min(trucks, station.bays) } else { 1 }
   }
@@ -144,7 +146,7 @@ fn Station.work(self) -> Nat { nat(@bays).mul(@load) }
 //
 // The road comes first, because it has by far the most bays and the first station needs no
 // convolution.
-fn weigh(stations: [Station], fleet: Count, tally: Tally) -> List<Nat> {
+pub fn weigh(stations: [Station], fleet: Count, tally: Tally) -> List<Nat> {
   require stations.size > 0, tally is not :busy_at(_)
   claim result.size == fleet + 1
   claim is_series(result, stations, stations.size - 1, tally)
@@ -185,6 +187,7 @@ fn road_series(road: Station, fleet: Count, tally: Tally) -> List<Nat> {
 
     series.push(match tally {
       :short_of(promise) if trucks >= promise => Nat.zero()
+      :at_least(promise) if trucks < promise => Nat.zero()
       :trucks_at(0) => current.mul(nat(trucks))
       else => current
     })
@@ -196,21 +199,24 @@ fn road_series(road: Station, fleet: Count, tally: Tally) -> List<Nat> {
   series
 }
 
-// Adds a station to a series.
+// Adds a station to a series, and returns the items from `first` on.
 //
 // Multiplying two huge numbers is slow, so this never works out a weight. The terms in which every
 // truck has a bay are added up by Horner's rule, and those in which some trucks queue are kept as a
 // running total, since each further truck just multiplies them by the load.
-fn convolve(series: [Nat], station: Station) -> List<Nat> {
-  claim result.size == series.size
-  claim every n in 0..result.size { result[n].value() == terms(series, station, n, n + 1) }
+pub fn convolve(series: [Nat], station: Station, first: Size = 0) -> List<Nat> {
+  require first <= series.size
+  claim result.size == series.size - first
+  claim every at in 0..result.size {
+    result[at].value() == terms(series, station, first + at, first + at + 1)
+  }
 
   work = station.work()
 
   // `served[k]` is the item from k places back, times `work` to the power k.
   var served = List<Nat>(), queued = Nat.zero(), convolved = List<Nat>()
   for n, item in series {
-    invariant convolved.size == n and served.size == min(n, station.bays + 1)
+    invariant convolved.size == max(n - first, 0) and served.size == min(n, station.bays + 1)
     invariant is_served(served, series, station, n - 1)
     invariant queued.value()
       == terms(series, station, n - 1, n) - terms(series, station, n - 1, served.size)
@@ -229,7 +235,7 @@ fn convolve(series: [Nat], station: Station) -> List<Nat> {
     multiply_each(edit served, work)
     served.insert(0, item)
     proof horner_adds_terms(served, series, station, n, served.size)
-    convolved.push(sum_served(served, station.bays).add(queued))
+    if n >= first { convolved.push(sum_served(served, station.bays).add(queued)) }
   }
 
   convolved

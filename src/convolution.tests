@@ -48,6 +48,10 @@ test "matches a sum over every distribution" (
 
   short = average(stations, fleet, trucks => if trucks[0] < promise { 1 } else { 0 })
   expect shortfall(stations, fleet, promise).equals(short)
+  kept = weigh(stations, fleet, :at_least(promise))[fleet]
+  expect Ratio { numerator: kept, denominator: weigh(stations, fleet, :all)[fleet] }.equals(
+    short.complement()
+  )
 
   expected = expected_trucks(stations, fleet)
   busy = busy_bays(stations, fleet)
