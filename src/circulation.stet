@@ -102,7 +102,7 @@ pub fn Circulation.is_bottleneck(self, position: Size) -> Bool {
 }
 
 // Bays beyond the size of the fleet are never used, so that many are as good as unlimited.
-fn usable_bays(station: Station, fleet: Count) -> Count {
+pub fn usable_bays(station: Station, fleet: Count) -> Count {
   match station.bays {
     :limited(bays) => min(bays, fleet)
     :unlimited => fleet
