@@ -3,7 +3,7 @@ import ./circulation
 import ./outcome { Outcome, assess }
 import ./plan { Money, Option, Plan }
 import ./pricing { is_mix }
-import ./ratio { Ratio, is_less }
+import ./ratio { Ratio, is_equal, is_less }
 import ./search { Mix }
 
 // `buy` holds a position in the advice's options, and `buy_mix` one in its mixes. `over_budget`
@@ -112,7 +112,7 @@ pub fn advise(plan: Plan) -> Advice {
   claim every mix in result.mixes {
     plan.prices is some(prices)
       and is_mix(mix.option, prices)
-      and mix.outcome.availability == circulation.availability(plan.expanded(mix.option))
+      and is_equal(mix.outcome.availability, circulation.availability(plan.expanded(mix.option)))
       and mix.outcome.meets_target == not is_less(mix.outcome.availability, plan.target)
   }
 

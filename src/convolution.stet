@@ -23,6 +23,9 @@ pub type Tally =
   | trucks_at(Size)  // the number of trucks at this station
   | busy_at(Size)    // the number of busy bays at this station
 
+// Whether the tally leaves the stations off the road alone.
+pub fn Tally.is_about_road(self) -> Bool { self is :all | :short_of(_) | :at_least(_) }
+
 // The product of the numbers from `first` to `last`.
 pub spec fn product(first: Int, last: Int) -> Int {
   decreases last - first + 1

@@ -67,15 +67,33 @@ fn MixSolver.solve(edit self, stations: List<Station>, fleet: Count, largest: Co
 
   if @solved.get((stations, fleet)) is some(known) { return known }
 
-  // This tally is quicker than `:short_of`, since it's zero for every fleet below the promise.
-  kept = @cache.weigh(stations, fleet, largest, :at_least(@plan.promise))
-  all = @cache.weigh(stations, fleet, largest, :all)
-  for extra in 0..all.size {
-    @solved[(copy stations, fleet + extra)] = Ratio {
-      numerator: kept[extra],
-      denominator: all[extra],
-    }
-  }
+  shares = availabilities(edit @cache, stations, fleet, largest, @plan.promise)
+  for extra, share in shares { @solved[(copy stations, fleet + extra)] = share }
 
-  Ratio { numerator: kept[0], denominator: all[0] }
+  shares[0]
+}
+
+// The availability with each fleet from `first` to `last`.
+fn availabilities(
+  edit cache: SeriesCache,
+  stations: [Station],
+  first: Count,
+  last: Count,
+  promise: Size,
+) -> List<Ratio> {
+  require stations.size > 0, first <= last
+
+  // Either tally will do, so this takes the one whose zeros save more of the work.
+  counts_kept = 4 * promise > 3 * first
+  tallied = cache.weigh(
+    stations,
+    first,
+    last,
+    if counts_kept { :at_least(promise) } else { :short_of(promise) },
+  )
+  all = cache.weigh(stations, first, last, :all)
+  List.filled_by(all.size, at => {
+    share = Ratio { numerator: tallied[at], denominator: all[at] }
+    if counts_kept { share } else { share.complement() }
+  })
 }

@@ -1,4 +1,4 @@
-import ./markov { Draft, Few, Place }
+import ./markov { Draft, Place }
 import ./plan { Price, not_for_sale }
 
 fn up_to(limit: Size) -> Price { Price { ..not_for_sale, limit } }
@@ -12,7 +12,7 @@ test "in any order, each mix has the availability that it would as a listed opti
   drafts: [Draft; 4],
   count: StationCount,
   fleet: Fleet,
-  promise: Few,
+  promise: Fleet,
   limits: [Extra; 4],
   mixes: [(Spares, [Extra; 4]); 16],
 ) {

@@ -5,7 +5,9 @@ import ./ratio { Ratio }
 
 pub data Outcome { availability: Ratio, meets_target: Bool }
 
-pub fn assess(plan: Plan) -> Outcome {
-  availability = circulation.availability(plan)
-  Outcome { availability, meets_target: not availability.is_below(plan.target) }
+pub fn Outcome.new(take availability: Ratio, target: Ratio) -> Outcome {
+  meets_target = not availability.is_below(target)
+  Outcome { availability, meets_target }
 }
+
+pub fn assess(plan: Plan) -> Outcome { Outcome(circulation.availability(plan), plan.target) }

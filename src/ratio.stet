@@ -31,6 +31,8 @@ pub spec fn is_less(a: Ratio, b: Ratio) -> Bool {
   a.numerator.value() * b.denominator.value() < b.numerator.value() * a.denominator.value()
 }
 
+pub spec fn is_equal(a: Ratio, b: Ratio) -> Bool { not is_less(a, b) and not is_less(b, a) }
+
 pub fn Ratio.is_below(self, other: Ratio) -> Bool {
   claim result == is_less(self, other)
 
@@ -38,7 +40,7 @@ pub fn Ratio.is_below(self, other: Ratio) -> Bool {
 }
 
 pub fn Ratio.equals(self, other: Ratio) -> Bool {
-  claim result == (not is_less(self, other) and not is_less(other, self))
+  claim result == is_equal(self, other)
 
   @numerator.mul(other.denominator).compare(other.numerator.mul(@denominator)) == 0
 }

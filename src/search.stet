@@ -2,11 +2,11 @@
 part proofs/search
 
 import ./circulation
-import ./convolution
-import ./outcome { Outcome, assess }
+import ./mix_solver { MixSolver }
+import ./outcome { Outcome }
 import ./plan { Money, Option, Plan, Prices }
 import ./pricing { is_mix }
-import ./ratio { Ratio, is_less }
+import ./ratio { Ratio, is_equal, is_less }
 
 pub data Mix { option: Option, outcome: Outcome }
 
@@ -30,7 +30,7 @@ pub fn mixes_to_show(plan: Plan, prices: Prices, current: Outcome) -> List<Mix> 
   claim every mix in result {
     is_mix(mix.option, prices)
       and plan.can_afford(mix.option.cost)
-      and mix.outcome.availability == circulation.availability(plan.expanded(mix.option))
+      and is_equal(mix.outcome.availability, circulation.availability(plan.expanded(mix.option)))
       and mix.outcome.meets_target == not is_less(mix.outcome.availability, plan.target)
   }
 
@@ -42,7 +42,8 @@ pub fn mixes_to_show(plan: Plan, prices: Prices, current: Outcome) -> List<Mix> 
     }
   }
 
-  leaders = find_leaders(plan, pricing.all_mixes(prices).filter(mix => plan.can_afford(mix.cost)))
+  leaders =
+    find_leaders(plan, prices, pricing.all_mixes(prices).filter(mix => plan.can_afford(mix.cost)))
   var shown = List<Mix>()
   for at, mix in leaders {
     // The last leader is always shown.
@@ -76,7 +77,7 @@ pub fn met_over_budget(plan: Plan, prices: Prices) -> Option? {
   }
 
   dearer = pricing.all_mixes(prices).filter(mix => not plan.can_afford(mix.cost))
-  leaders = find_leaders(plan, dearer)
+  leaders = find_leaders(plan, prices, dearer)
   best = try leaders.last()
   if best.outcome.meets_target { best.option } else { none }
 }
@@ -89,9 +90,9 @@ fn is_real_gain(before: Outcome, after: Outcome) -> Bool {
 // The `mixes` that have more availability than all that are ranked before them, as far as the best.
 // No other mix can earn a row, since an earlier one that's as good has had its turn.
 //
-// Solving a mix is what takes the time, so none is solved that costs more than one that meets the
-// target.
-fn find_leaders(plan: Plan, mixes: [Option]) -> List<Mix> {
+// Solving the mixes is what takes the time, so the search ends at the first that costs more than
+// one that meets the target.
+fn find_leaders(plan: Plan, prices: Prices, mixes: [Option]) -> List<Mix> {
   proved require every mix in mixes { mix.bays.size == plan.stations.size }
   proved require every later in 0..mixes.size {
     every at in 0..later { mixes[at].cost <= mixes[later].cost }
@@ -99,7 +100,7 @@ fn find_leaders(plan: Plan, mixes: [Option]) -> List<Mix> {
 
   claim every mix in result {
     mixes.has(mix.option)
-      and mix.outcome.availability == circulation.availability(plan.expanded(mix.option))
+      and is_equal(mix.outcome.availability, circulation.availability(plan.expanded(mix.option)))
       and mix.outcome.meets_target == not is_less(mix.outcome.availability, plan.target)
   }
 
@@ -109,11 +110,11 @@ fn find_leaders(plan: Plan, mixes: [Option]) -> List<Mix> {
     }
   }
 
-  var leaders = List<Mix>(), solved = Set<(Size, List<convolution.Station>)>()
+  var leaders = List<Mix>(), solver = MixSolver(plan, prices)
   for at, option in mixes {
     invariant every mix in leaders {
       mixes.has(mix.option)
-        and mix.outcome.availability == circulation.availability(plan.expanded(mix.option))
+        and is_equal(mix.outcome.availability, circulation.availability(plan.expanded(mix.option)))
         and mix.outcome.meets_target == not is_less(mix.outcome.availability, plan.target)
     }
 
@@ -128,48 +129,16 @@ fn find_leaders(plan: Plan, mixes: [Option]) -> List<Mix> {
       }
     }
 
-    // No network that has been solved has more availability than the best so far.
-    invariant every key in solved {
-      leaders.last() is some(best)
-        and is_at_most(key.1, key.0, plan.promise, best.outcome.availability)
-    }
-
     if leaders.last() is some(best)
         and best.outcome.meets_target
         and best.option.cost < option.cost {
       break
     }
 
-    // Bays beyond the size of the fleet leave the network as it was in an earlier mix.
-    expanded = plan.expanded(option)
-    spec stations = circulation.network(expanded)
-    if not solved.add((expanded.fleet, circulation.network(expanded))) {
-      proof no_gain_stays(
-        leaders[leaders.size - 1],
-        option.cost,
-        stations,
-        expanded.fleet,
-        plan.promise,
-        plan.target,
-      )
-      prove if circulation.availability(expanded) returns share {
-        is_availability(share, stations, expanded.fleet, plan.promise)
-      }
-
-      continue
-    }
-
-    outcome = assess(expanded)
-    prove is_availability(outcome.availability, stations, expanded.fleet, plan.promise)
-    proof own_is_at_most(stations, expanded.fleet, plan.promise, outcome.availability)
+    outcome = Outcome(solver.availability(option), plan.target)
     if leaders.last() is some(best) {
-      if not best.outcome.availability.is_below(outcome.availability) {
-        proof bound_rises(outcome.availability, best.outcome.availability, plan.promise)
-        proof no_gain_stays(best, option.cost, stations, expanded.fleet, plan.promise, plan.target)
-        continue
-      }
+      if not best.outcome.availability.is_below(outcome.availability) { continue }
 
-      proof bound_rises(best.outcome.availability, outcome.availability, plan.promise)
       proof new_best_stays(best, Mix { option, outcome }, plan.target)
       if best.option.cost == option.cost { _ = leaders.pop() }
     }

@@ -1,4 +1,5 @@
-import ./markov { Draft, Few }
+import ./markov { Draft }
+import ./outcome { assess }
 import ./plan { Price, not_for_sale }
 import ./plan_file
 
@@ -114,7 +115,7 @@ fn Mix.has_more_than(self, other: Mix) -> Bool {
 test "the rows are those of solving each mix on its own" (
   drafts: [Draft; 4],
   fleet: Fleet,
-  promise: Few,
+  promise: Fleet,
   quotes: [Quote; 4],
   spares: Spares,
   aim: u16,

@@ -32,7 +32,7 @@ pub fn SeriesCache.weigh(
   fleet: Count,
   tally: Tally,
 ) -> List<Nat> {
-  require stations.size > 0, first <= fleet, tally is :all | :at_least(_)
+  require stations.size > 0, first <= fleet, tally.is_about_road()
 
   if stations.size <= @fixed {
     var series = convolution.weigh(stations, fleet, tally)
@@ -45,7 +45,7 @@ pub fn SeriesCache.weigh(
 
 // The whole series of the stations that a network begins with.
 fn SeriesCache.recall(edit self, stations: [Station], fleet: Count, tally: Tally) -> List<Nat> {
-  require stations.size > 0, tally is :all | :at_least(_)
+  require stations.size > 0, tally.is_about_road()
 
   unit = common_unit(stations)
   if not is_worth_converting(stations, fleet, unit) {

@@ -9,7 +9,7 @@ data Request {
   unit: Few,
   is_larger: Bool,
   first: u8,
-  promise: Few?,
+  promise: Few,
 }
 
 test "whatever was asked before, the answer is that of weighing afresh" (
@@ -24,12 +24,12 @@ test "whatever was asked before, the answer is that of weighing afresh" (
     drawn[request.changed - 1].0 = request.bays
     stations =
       drawn[..request.count].map(((bays, load)) => Station { bays, load: nat(load * request.unit) })
-    tally: Tally = if request.promise is some(promise) { :at_least(promise) } else { :all }
+    tallies: List<Tally> = [:all, :short_of(request.promise), :at_least(request.promise)]
     largest = if request.is_larger { fleet + 1 } else { fleet }
     first = Int(request.first) % (largest + 1)
 
     // A series is noted, then kept, and then used.
-    for _ in 0..3 {
+    for tally in tallies + tallies + tallies {
       expect cache.weigh(stations, first, largest, tally)
         == convolution.weigh(stations, largest, tally)[first..]
     }
