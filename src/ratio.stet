@@ -36,7 +36,49 @@ pub spec fn is_equal(a: Ratio, b: Ratio) -> Bool { not is_less(a, b) and not is_
 pub fn Ratio.is_below(self, other: Ratio) -> Bool {
   claim result == is_less(self, other)
 
+  // Multiplying two long numbers is slow, and their leading bits nearly always settle it.
+  if min(@denominator.bit_length(), other.denominator.bit_length()) > 4 * leading_bits {
+    if @is_plainly_below(other) { return true }
+    if other.is_plainly_below(self) { return false }
+  }
+
   @numerator.mul(other.denominator).compare(other.numerator.mul(@denominator)) < 0
+}
+
+const leading_bits = 512
+
+// Whether it's below the other, whatever follows the leading bits of each.
+fn Ratio.is_plainly_below(self, other: Ratio) -> Bool {
+  claim if result { is_less(self, other) }
+
+  dropped = max(@denominator.bit_length() - leading_bits, 0)
+  other_dropped = max(other.denominator.bit_length() - leading_bits, 0)
+  most = @numerator.shr(dropped).add(nat(1)).mul(other.denominator.shr(other_dropped).add(nat(1)))
+  least = other.numerator.shr(other_dropped).mul(@denominator.shr(dropped))
+  proof leading_bits_settle(
+    @value(),
+    other.value(),
+    big.power(2, dropped),
+    big.power(2, other_dropped),
+  )
+  most.compare(least) <= 0
+}
+
+proof fn leading_bits_settle(a: Fraction, b: Fraction, a_unit: Int, b_unit: Int) {
+  require a.above >= 0, b.above >= 0, a_unit > 0, b_unit > 0
+  claim if (a.above / a_unit + 1) * (b.below / b_unit + 1)
+      <= (b.above / b_unit) * (a.below / a_unit) {
+    a.above * b.below < b.above * a.below
+  }
+
+  product_is_bounded(a.above, b.below, a_unit, b_unit)
+  product_is_bounded(a.below, b.above, a_unit, b_unit)
+}
+
+proof fn product_is_bounded(x: Int, y: Int, x_unit: Int, y_unit: Int) {
+  require x >= 0, y >= 0, x_unit > 0, y_unit > 0
+  claim (x / x_unit) * (y / y_unit) * (x_unit * y_unit) <= x * y
+  claim x * y < (x / x_unit + 1) * (y / y_unit + 1) * (x_unit * y_unit)
 }
 
 pub fn Ratio.equals(self, other: Ratio) -> Bool {

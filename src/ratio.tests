@@ -29,3 +29,22 @@ test "arithmetic agrees with small integers" (a: u8, b: Positive, c: Positive, d
 
 expect whole_proportions([Ratio(2, 3), Ratio(4, 10), Ratio(0), Ratio(2)])
   == [nat(5), nat(3), nat(0), nat(15)]
+
+type Length = Int where 1200 <= it <= 1500
+
+test "long ratios are compared exactly, in whichever bit they differ" (
+  above: u8,
+  below: u8,
+  lengths: (Length, Length),
+  bit: u16,
+) {
+  terms = [lengths.0, lengths.1].map(length => {
+    factor = nat(3).pow(length)
+    Ratio { numerator: nat(above).mul(factor), denominator: nat(Int(below) + 1).mul(factor) }
+  })
+
+  expect not terms[0].is_below(terms[1]) and not terms[1].is_below(terms[0])
+
+  more = Ratio { ..terms[1], numerator: terms[1].numerator.add(nat(1).shl(bit % 2500)) }
+  expect terms[0].is_below(more) and not more.is_below(terms[0])
+}
