@@ -5,9 +5,10 @@
 // time, as a series whose item n covers all the ways to distribute n trucks.
 //
 // Station 0 is the road.
-part proofs/convolution, proofs/conservation, proofs/busy
+part proofs/convolution, proofs/conservation, proofs/busy, proofs/units, proofs/order
 
 import big { Nat }
+import ./fraction { Fraction }
 import ./ratio { Ratio, nat }
 
 pub type Count = Size where it >= 1
@@ -80,6 +81,15 @@ pub spec fn weighed(stations: [Station], last: Int, fleet: Int, tally: Tally) ->
     here => factor(tally, last, station, here) * weight(station, here)
       * weighed(stations, last - 1, fleet - here, tally)
   )
+}
+
+pub spec fn is_series(series: [Nat], stations: [Station], last: Int, tally: Tally) -> Bool {
+  every n in 0..series.size { series[n].value() == weighed(stations, last, n, tally) }
+}
+
+// Whether `b` serves as many of the fleet at once as `a`, and has `scale` times its demand.
+pub spec fn is_rescaled(a: Station, b: Station, fleet: Int, scale: Fraction) -> Bool {
+  min(a.bays, fleet) == min(b.bays, fleet) and demand(b) * scale.below == demand(a) * scale.above
 }
 
 // The chance that fewer than `promise` trucks are on the road.
@@ -176,6 +186,31 @@ pub fn weigh(stations: [Station], fleet: Count, tally: Tally) -> List<Nat> {
   series
 }
 
+// The items of `weigh` from `first` on, given the series of all the stations but the last.
+pub fn weigh_last(earlier: [Nat], stations: [Station], first: Size, tally: Tally) -> List<Nat> {
+  require stations.size > 1, first <= earlier.size, tally.is_about_road()
+  proved require is_series(earlier, stations[..stations.size - 1], stations.size - 2, tally)
+  claim result.size == earlier.size - first
+  claim every at in 0..result.size {
+    result[at].value() == weighed(stations, stations.size - 1, first + at, tally)
+  }
+
+  last = stations.size - 1
+  prove every n in 0..earlier.size {
+    earlier[n].value() == weighed(stations, last - 1, n, tally)
+  } by {
+    same_start(stations[..last], stations, last - 1, n, tally)
+  }
+
+  prove every n in 0..earlier.size {
+    terms(earlier, stations[last], n, n + 1) == weighed(stations, last, n, tally)
+  } by {
+    convolution_weighs(earlier, stations, last, n, tally)
+  }
+
+  convolve(earlier, stations[last], first)
+}
+
 fn road_series(road: Station, fleet: Count, tally: Tally) -> List<Nat> {
   require tally is not :busy_at(_)
   claim result.size == fleet + 1
@@ -207,7 +242,7 @@ fn road_series(road: Station, fleet: Count, tally: Tally) -> List<Nat> {
 // Multiplying two huge numbers is slow, so this never works out a weight. The terms in which every
 // truck has a bay are added up by Horner's rule, and those in which some trucks queue are kept as a
 // running total, since each further truck just multiplies them by the load.
-pub fn convolve(series: [Nat], station: Station, first: Size = 0) -> List<Nat> {
+fn convolve(series: [Nat], station: Station, first: Size = 0) -> List<Nat> {
   require first <= series.size
   claim result.size == series.size - first
   claim every at in 0..result.size {

@@ -3,13 +3,18 @@
 // Each network has its own unit of load. So a series is kept in the largest unit that its own
 // stations allow, and converted to the unit of each network that uses it.
 import big { Nat }
-import ./convolution { Count, Station, Tally }
+import ./convolution { Count, Station, Tally, is_series, weighed }
 import ./ratio { nat }
 
 // One series of a thousand trucks takes megabytes, and a search may come across thousands.
 const default_room = 256 * 1024 * 1024
 
 data Question { stations: List<Station>, fleet: Count, tally: Tally }
+
+spec fn answers(series: [Nat], question: Question) -> Bool {
+  series.size == question.fleet + 1
+    and is_series(series, question.stations, question.stations.size - 1, question.tally)
+}
 
 // All the networks are expected to begin with the same `fixed` stations, whose series is always
 // kept. Longer ones are kept while there's `room`, which is in bytes. Neither changes any answer.
@@ -19,6 +24,7 @@ pub type SeriesCache {
   asked: Set<Question> = Set(),
   kept: Map<Question, List<Nat>> = Map(),
 }
+  claim every question, series in @kept { answers(series, question) }
 
 pub fn SeriesCache.new(fixed: Count, room: Size = default_room) -> SeriesCache {
   SeriesCache { fixed, room }
@@ -33,19 +39,25 @@ pub fn SeriesCache.weigh(
   tally: Tally,
 ) -> List<Nat> {
   require stations.size > 0, first <= fleet, tally.is_about_road()
+  claim result.size == fleet + 1 - first
+  claim every at in 0..result.size {
+    result[at].value() == weighed(stations, stations.size - 1, first + at, tally)
+  }
 
   if stations.size <= @fixed {
     var series = convolution.weigh(stations, fleet, tally)
     return series.split_off(first)
   }
 
-  last = stations.size - 1
-  convolution.convolve(@recall(stations[..last], fleet, tally), stations[last], first)
+  earlier = @recall(stations[..stations.size - 1], fleet, tally)
+  convolution.weigh_last(earlier, stations, first, tally)
 }
 
 // The whole series of the stations that a network begins with.
 fn SeriesCache.recall(edit self, stations: [Station], fleet: Count, tally: Tally) -> List<Nat> {
   require stations.size > 0, tally.is_about_road()
+  claim result.size == fleet + 1
+  claim is_series(result, stations, stations.size - 1, tally)
 
   unit = common_unit(stations)
   if not is_worth_converting(stations, fleet, unit) {
@@ -53,6 +65,20 @@ fn SeriesCache.recall(edit self, stations: [Station], fleet: Count, tally: Tally
   }
 
   question = Question { stations: in_units_of(unit, stations), fleet, tally }
+  prove every n in 0..fleet + 1 {
+    weighed(stations, stations.size - 1, n, tally)
+      == weighed(question.stations, stations.size - 1, n, tally) * big.power(unit.value(), n)
+  } by {
+    convolution.loads_multiply(
+      question.stations,
+      stations,
+      stations.size - 1,
+      n,
+      tally,
+      unit.value(),
+    )
+  }
+
   if @kept.get(question) is some(series) { return converted(series, unit) }
 
   // Keeping a series takes time too, so most aren't kept until they're wanted again.
@@ -80,8 +106,15 @@ fn in_units_of(unit: Nat, stations: [Station]) -> List<Station> {
 
 // The series as it is when every load is `unit` times as large.
 fn converted(series: [Nat], unit: Nat) -> List<Nat> {
+  claim result.size == series.size
+  claim every n in 0..series.size {
+    result[n].value() == series[n].value() * big.power(unit.value(), n)
+  }
+
   var items = List<Nat>(), scale = nat(1)
-  for item in series {
+  for n, item in series {
+    invariant items.size == n and scale.value() == big.power(unit.value(), n)
+
     items.push(item.mul(scale))
     scale = scale.mul(unit)
   }

@@ -1,10 +1,6 @@
 // Why the code's series add up every distribution at its weight.
 part of convolution
 
-spec fn is_series(series: [Nat], stations: [Station], last: Int, tally: Tally) -> Bool {
-  every n in 0..series.size { series[n].value() == weighed(stations, last, n, tally) }
-}
-
 spec fn value_at(series: [Nat], at: Int) -> Int {
   if 0 <= at < series.size { series[at].value() } else { 0 }
 }
