@@ -5,7 +5,12 @@
 // time, as a series whose item n covers all the ways to distribute n trucks.
 //
 // Station 0 is the road.
-part proofs/convolution, proofs/conservation, proofs/busy, proofs/units, proofs/order
+part proofs/convolution
+part proofs/conservation
+part proofs/busy
+part proofs/units
+part proofs/order
+part proofs/availability
 
 import big { Nat }
 import ./fraction { Fraction }
@@ -85,6 +90,14 @@ pub spec fn weighed(stations: [Station], last: Int, fleet: Int, tally: Tally) ->
 
 pub spec fn is_series(series: [Nat], stations: [Station], last: Int, tally: Tally) -> Bool {
   every n in 0..series.size { series[n].value() == weighed(stations, last, n, tally) }
+}
+
+// Whether `share`, in whatever terms, is the chance that at least `promise` trucks are on the road.
+pub spec fn is_availability(share: Ratio, stations: [Station], fleet: Int, promise: Size) -> Bool {
+  opaque
+  all = weighed(stations, stations.size - 1, fleet, :all)
+  short = weighed(stations, stations.size - 1, fleet, :short_of(promise))
+  all > 0 and share.numerator.value() * all == (all - short) * share.denominator.value()
 }
 
 // Whether `b` serves as many of the fleet at once as `a`, and has `scale` times its demand.
