@@ -1,9 +1,10 @@
 // Which listed option or mix to buy.
 import ./circulation
+import ./mix_solver { is_as_listed }
 import ./outcome { Outcome, assess }
 import ./plan { Money, Option, Plan }
 import ./pricing { is_mix }
-import ./ratio { Ratio, is_equal, is_less }
+import ./ratio { Ratio, is_less }
 import ./search { Mix }
 
 // `buy` holds a position in the advice's options, and `buy_mix` one in its mixes. `over_budget`
@@ -104,7 +105,9 @@ pub fn advise(plan: Plan) -> Advice {
   claim if result.verdict is :over_budget(dearer) {
     is_offered(dearer, plan)
       and not plan.can_afford(dearer.cost)
-      and not is_less(circulation.availability(plan.expanded(dearer)), plan.target)
+      and if circulation.availability(plan.expanded(dearer)) returns share {
+        not is_less(share, plan.target)
+      }
   }
 
   // A mix that's shown is within the limits, costs what the prices add up to, and is judged as a
@@ -112,7 +115,7 @@ pub fn advise(plan: Plan) -> Advice {
   claim every mix in result.mixes {
     plan.prices is some(prices)
       and is_mix(mix.option, prices)
-      and is_equal(mix.outcome.availability, circulation.availability(plan.expanded(mix.option)))
+      and is_as_listed(mix.outcome.availability, plan, mix.option)
       and mix.outcome.meets_target == not is_less(mix.outcome.availability, plan.target)
   }
 
@@ -179,7 +182,9 @@ fn met_over_budget(plan: Plan) -> Option? {
   claim if result is some(dearer) {
     is_offered(dearer, plan)
       and not plan.can_afford(dearer.cost)
-      and not is_less(circulation.availability(plan.expanded(dearer)), plan.target)
+      and if circulation.availability(plan.expanded(dearer)) returns share {
+        not is_less(share, plan.target)
+      }
   }
 
   claim every option: Option {

@@ -1,7 +1,7 @@
 // How a plan's fleet is spread over its stations in the long run.
 part proofs/network
 
-import ./convolution { Count, ExpectedTrucks, weighed }
+import ./convolution { Count, ExpectedTrucks, is_availability, weighed }
 import ./fraction { Fraction }
 import ./plan { Plan, Station }
 import ./ratio { Ratio }
@@ -38,6 +38,22 @@ pub spec fn is_network_of(stations: [convolution.Station], plan: Plan) -> Bool {
       every trucks in 0..plan.fleet + 1 {
         min(trucks, stations[at].bays) == busy_bays(plan.stations[at], trucks)
       }
+    }
+}
+
+// Whether each station's demand is its visits times its service time, in some unit that they share.
+pub spec fn follows_visits(stations: [convolution.Station], plan: Plan) -> Bool {
+  any scale: Fraction { has_demands(stations, plan, scale) }
+}
+
+pub spec fn has_demands(stations: [convolution.Station], plan: Plan, scale: Fraction) -> Bool {
+  scale.above > 0
+    and stations.size == plan.stations.size
+    and stations.size == plan.routing.visits.size
+    and every at in 0..stations.size {
+      fraction.whole(convolution.demand(stations[at])).is_same(
+        plan.routing.visits[at].value().times(plan.stations[at].minutes.value()).times(scale)
+      )
     }
 }
 
@@ -78,6 +94,16 @@ pub fn solve(plan: Plan) -> Circulation {
   }
 }
 
+// Whether `share` is the availability of some network that has the plan's bays, times and visits.
+pub spec fn is_availability_of(share: Ratio, plan: Plan) -> Bool {
+  opaque
+  any stations: List<convolution.Station> {
+    is_network_of(stations, plan)
+      and follows_visits(stations, plan)
+      and is_availability(share, stations, plan.fleet, plan.promise)
+  }
+}
+
 // The share of the time that at least the promised number of trucks is on the road.
 pub fn availability(plan: Plan) -> Ratio {
   claim is_network_of(network(plan), plan)
@@ -85,8 +111,12 @@ pub fn availability(plan: Plan) -> Ratio {
     == weighed(network(plan), plan.stations.size - 1, plan.fleet, :all)
   claim result.denominator.value() - result.numerator.value()
     == weighed(network(plan), plan.stations.size - 1, plan.fleet, :short_of(plan.promise))
+  claim is_availability_of(result, plan)
 
-  convolution.shortfall(network(plan), plan.fleet, plan.promise).complement()
+  stations = network(plan)
+  share = convolution.shortfall(stations, plan.fleet, plan.promise).complement()
+  prove is_availability(share, stations, plan.fleet, plan.promise)
+  share
 }
 
 // Whether the station's bays are the busiest off the road. Several stations may tie.
@@ -111,6 +141,7 @@ pub fn usable_bays(station: Station, fleet: Count) -> Count {
 
 pub fn network(plan: Plan) -> List<convolution.Station> {
   claim is_network_of(result, plan)
+  claim follows_visits(result, plan)
 
   visits = plan.routing.visits
   bays = plan.stations.map(station => usable_bays(station, plan.fleet))
@@ -122,8 +153,10 @@ pub fn network(plan: Plan) -> List<convolution.Station> {
   prove every scale: Fraction {
     if ratio.is_scaled(loads, work, scale) {
       routing.balances(departures(stations, plan), plan.routing.shares)
+        and has_demands(stations, plan, scale)
     }
   } by {
+    loads_give_demands(stations, plan, work, scale)
     loads_balance(stations, plan, visits, work, scale)
   }
 

@@ -55,15 +55,23 @@ pub spec fn has_gained(before: Station, after: Station, extra_bays: Int) -> Bool
   }
 }
 
+// An option adds just the trucks and bays that it lists, and changes nothing else.
+pub spec fn is_expansion(after: Plan, before: Plan, option: Option) -> Bool {
+  after.fleet == before.fleet + option.trucks
+    and after.promise == before.promise
+    and after.target == before.target
+    and after.routing == before.routing
+    and after.stations.size == before.stations.size
+    and option.bays.size == before.stations.size
+    and every at, station in before.stations {
+      has_gained(station, after.stations[at], option.bays[at])
+    }
+}
+
 // The plan as it would be after buying `option`.
 pub fn Plan.expanded(self, option: Option) -> Plan {
   require option.bays.size == @stations.size
-
-  // An option adds just the trucks and bays that it lists, and changes nothing else.
-  claim result.fleet == @fleet + option.trucks
-  claim result.promise == @promise and result.target == @target and result.routing == @routing
-  claim result.stations.size == @stations.size
-  claim every at, station in @stations { has_gained(station, result.stations[at], option.bays[at]) }
+  claim is_expansion(result, self, option)
 
   var stations = copy @stations
   for at, extra in option.bays {

@@ -2,7 +2,7 @@
 part proofs/search
 
 import ./circulation
-import ./mix_solver { MixSolver }
+import ./mix_solver { MixSolver, is_as_listed }
 import ./outcome { Outcome }
 import ./plan { Money, Option, Plan, Prices }
 import ./pricing { is_mix }
@@ -30,7 +30,7 @@ pub fn mixes_to_show(plan: Plan, prices: Prices, current: Outcome) -> List<Mix> 
   claim every mix in result {
     is_mix(mix.option, prices)
       and plan.can_afford(mix.option.cost)
-      and is_equal(mix.outcome.availability, circulation.availability(plan.expanded(mix.option)))
+      and is_as_listed(mix.outcome.availability, plan, mix.option)
       and mix.outcome.meets_target == not is_less(mix.outcome.availability, plan.target)
   }
 
@@ -64,7 +64,9 @@ pub fn met_over_budget(plan: Plan, prices: Prices) -> Option? {
   claim if result is some(mix) {
     is_mix(mix, prices)
       and not plan.can_afford(mix.cost)
-      and not is_less(circulation.availability(plan.expanded(mix)), plan.target)
+      and if circulation.availability(plan.expanded(mix)) returns share {
+        not is_less(share, plan.target)
+      }
   }
 
   claim every mix: Option {
@@ -100,7 +102,7 @@ fn find_leaders(plan: Plan, prices: Prices, mixes: [Option]) -> List<Mix> {
 
   claim every mix in result {
     mixes.has(mix.option)
-      and is_equal(mix.outcome.availability, circulation.availability(plan.expanded(mix.option)))
+      and is_as_listed(mix.outcome.availability, plan, mix.option)
       and mix.outcome.meets_target == not is_less(mix.outcome.availability, plan.target)
   }
 
@@ -112,9 +114,10 @@ fn find_leaders(plan: Plan, prices: Prices, mixes: [Option]) -> List<Mix> {
 
   var leaders = List<Mix>(), solver = MixSolver(plan, prices)
   for at, option in mixes {
+    invariant identical(solver.plan, plan)
     invariant every mix in leaders {
       mixes.has(mix.option)
-        and is_equal(mix.outcome.availability, circulation.availability(plan.expanded(mix.option)))
+        and is_as_listed(mix.outcome.availability, plan, mix.option)
         and mix.outcome.meets_target == not is_less(mix.outcome.availability, plan.target)
     }
 
@@ -136,13 +139,21 @@ fn find_leaders(plan: Plan, prices: Prices, mixes: [Option]) -> List<Mix> {
     }
 
     outcome = Outcome(solver.availability(option), plan.target)
+    prove if circulation.availability(plan.expanded(option)) returns share {
+      is_equal(outcome.availability, share)
+    }
+
     if leaders.last() is some(best) {
-      if not best.outcome.availability.is_below(outcome.availability) { continue }
+      if not best.outcome.availability.is_below(outcome.availability) {
+        proof no_gain_stays(best, Mix { option, outcome }, plan.target)
+        continue
+      }
 
       proof new_best_stays(best, Mix { option, outcome }, plan.target)
       if best.option.cost == option.cost { _ = leaders.pop() }
     }
 
+    proof no_gain_stays(Mix { option, outcome }, Mix { option, outcome }, plan.target)
     leaders.push(Mix { option, outcome })
   }
 

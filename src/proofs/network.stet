@@ -54,3 +54,129 @@ proof fn loads_balance(
 
   routing.scaling_keeps_balance(visited, leaving, scale, plan.routing.shares)
 }
+
+proof fn load_gives_demand(load: Int, bays: Int, total: Fraction, work: Fraction, scale: Fraction) {
+  require work.times(fraction.whole(bays)).is_same(total)
+  require fraction.whole(load).is_same(work.times(scale))
+  claim fraction.whole(bays * load).is_same(total.times(scale))
+}
+
+proof fn loads_give_demands(
+  stations: [convolution.Station],
+  plan: Plan,
+  work: [Ratio],
+  scale: Fraction,
+) {
+  require stations.size == plan.stations.size, work.size == stations.size, scale.above > 0
+  require every at in 0..stations.size {
+    is_work_per_bay(work[at], plan.routing.visits[at], plan.stations[at], stations[at].bays)
+      and fraction.whole(stations[at].load.value()).is_same(work[at].value().times(scale))
+  }
+
+  claim has_demands(stations, plan, scale)
+
+  prove every at in 0..stations.size {
+    fraction.whole(convolution.demand(stations[at])).is_same(
+      plan.routing.visits[at].value().times(plan.stations[at].minutes.value()).times(scale)
+    )
+  } by {
+    load_gives_demand(
+      stations[at].load.value(),
+      stations[at].bays,
+      plan.routing.visits[at].value().times(plan.stations[at].minutes.value()),
+      work[at].value(),
+      scale,
+    )
+  }
+}
+
+proof fn scales_divide(a: Int, b: Int, total: Fraction, a_scale: Fraction, b_scale: Fraction) {
+  require fraction.whole(a).is_same(total.times(a_scale)),
+    fraction.whole(b).is_same(total.times(b_scale))
+  claim b * (b_scale.below * a_scale.above) == a * (b_scale.above * a_scale.below)
+}
+
+// The network of a `larger` fleet gives the availability of the plan's fleet too.
+proof fn serves_smaller_fleet(
+  share: Ratio,
+  stations: [convolution.Station],
+  larger: Plan,
+  own: [convolution.Station],
+  plan: Plan,
+) {
+  require is_network_of(stations, larger), follows_visits(stations, larger)
+  require is_network_of(own, plan), follows_visits(own, plan)
+  require larger.stations == plan.stations,
+    larger.routing == plan.routing,
+    larger.fleet >= plan.fleet
+  require is_availability(share, stations, plan.fleet, plan.promise)
+  claim is_availability(share, own, plan.fleet, plan.promise)
+
+  prove every at in 0..own.size {
+    min(stations[at].bays, plan.fleet) == min(own[at].bays, plan.fleet)
+  } by {
+    prove min(plan.fleet, stations[at].bays) == busy_bays(larger.stations[at], plan.fleet)
+    prove min(plan.fleet, own[at].bays) == busy_bays(plan.stations[at], plan.fleet)
+  }
+
+  prove every from: Fraction {
+    if has_demands(stations, larger, from) { is_availability(share, own, plan.fleet, plan.promise) }
+  } by {
+    prove every to: Fraction {
+      if has_demands(own, plan, to) { is_availability(share, own, plan.fleet, plan.promise) }
+    } by {
+      prove every at in 0..own.size {
+        convolution.is_rescaled(stations[at], own[at], plan.fleet, to.over(from))
+      } by {
+        spec total = plan.routing.visits[at].value().times(plan.stations[at].minutes.value())
+        scales_divide(
+          convolution.demand(stations[at]),
+          convolution.demand(own[at]),
+          total,
+          from,
+          to,
+        )
+      }
+
+      convolution.rescaling_keeps_availability(
+        share,
+        stations,
+        own,
+        plan.fleet,
+        plan.promise,
+        to.over(from),
+      )
+    }
+  }
+}
+
+// So it agrees with however the same plan is solved with just `fleet` trucks.
+pub proof fn agrees_with_own_network(
+  share: Ratio,
+  stations: [convolution.Station],
+  larger: Plan,
+  fleet: Int,
+) {
+  require is_network_of(stations, larger), follows_visits(stations, larger), fleet <= larger.fleet
+  require is_availability(share, stations, fleet, larger.promise)
+  claim every plan: Plan, listed: Ratio {
+    if plan.fleet == fleet
+        and plan.promise == larger.promise
+        and plan.stations == larger.stations
+        and plan.routing == larger.routing
+        and is_availability_of(listed, plan) {
+      ratio.is_equal(share, listed)
+    }
+  } by {
+    prove every own: List<convolution.Station> {
+      if is_network_of(own, plan)
+          and follows_visits(own, plan)
+          and is_availability(listed, own, plan.fleet, plan.promise) {
+        ratio.is_equal(share, listed)
+      }
+    } by {
+      serves_smaller_fleet(share, stations, larger, own, plan)
+      convolution.availability_is_unique(share, listed, own, plan.fleet, plan.promise)
+    }
+  }
+}

@@ -1,6 +1,17 @@
 // Why the best mix so far stays the best of all the mixes that have been seen.
 part of search
 
+proof fn no_gain_stays(best: Mix, rival: Mix, target: Ratio) {
+  require best.outcome.meets_target == not is_less(best.outcome.availability, target)
+  require best.option.cost <= rival.option.cost,
+    not is_less(best.outcome.availability, rival.outcome.availability)
+  claim every share: Ratio {
+    if is_equal(rival.outcome.availability, share) {
+      stays_best(best, rival.option.cost, share, target)
+    }
+  }
+}
+
 proof fn new_best_stays(before: Mix, after: Mix, target: Ratio) {
   require before.outcome.meets_target == not is_less(before.outcome.availability, target)
   require after.outcome.meets_target == not is_less(after.outcome.availability, target)
