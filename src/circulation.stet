@@ -113,10 +113,7 @@ pub fn availability(plan: Plan) -> Ratio {
     == weighed(network(plan), plan.stations.size - 1, plan.fleet, :short_of(plan.promise))
   claim is_availability_of(result, plan)
 
-  stations = network(plan)
-  share = convolution.shortfall(stations, plan.fleet, plan.promise).complement()
-  prove is_availability(share, stations, plan.fleet, plan.promise)
-  share
+  convolution.shortfall(network(plan), plan.fleet, plan.promise).complement()
 }
 
 // Whether the station's bays are the busiest off the road. Several stations may tie.

@@ -85,7 +85,6 @@ proof fn order_permutes(order: [Int], network: [Station], stations: [Station]) {
   claim is_permutation(stations[1..], network[1..])
 
   positions = order[1..]
-  permutation_map(positions, range_list(1, network.size), at => network.get(at) else network[0])
   prove stations[1..] == positions.map(at => network.get(at) else network[0])
   prove network[1..] == range_list(1, network.size).map(at => network.get(at) else network[0])
 }
@@ -139,7 +138,6 @@ fn availabilities(
   all = cache.weigh(stations, first, last, :all)
   var shares = List<Ratio>()
   for at in 0..all.size {
-    invariant shares.size == at
     invariant every done, share in shares {
       is_availability(share, stations, first + done, promise)
     }

@@ -10,10 +10,6 @@ pub proof fn availability_is_unique(
 ) {
   require is_availability(a, stations, fleet, promise), is_availability(b, stations, fleet, promise)
   claim ratio.is_equal(a, b)
-
-  all = total(stations, fleet, :all)
-  kept = Fraction { above: all - total(stations, fleet, :short_of(promise)), below: all }
-  fraction.same_is_transitive(a.value(), kept, b.value())
 }
 
 pub proof fn reordering_keeps_availability(
@@ -26,8 +22,6 @@ pub proof fn reordering_keeps_availability(
   require a.size > 0, b.size > 0, a[0] == b[0], is_permutation(a[1..], b[1..]), fleet >= 0
   require is_availability(share, a, fleet, promise)
   claim is_availability(share, b, fleet, promise)
-
-  prove a == [a[0]] + a[1..] and b == [a[0]] + b[1..]
 
   any_order(a[0], a[1..], b[1..], fleet, :all)
   any_order(a[0], a[1..], b[1..], fleet, :short_of(promise))
@@ -73,8 +67,6 @@ proof fn factors_cancel(
   require b_all * b_factor == a_all * a_factor, b_short * b_factor == a_short * a_factor
   require a_all > 0, share.above * a_all == (a_all - a_short) * share.below
   claim b_all > 0 and share.above * b_all == (b_all - b_short) * share.below
-
-  prove (share.above * b_all) * b_factor == ((b_all - b_short) * share.below) * b_factor
 }
 
 // Each distribution either falls short or keeps the promise.
@@ -92,8 +84,6 @@ pub proof fn tallies_add_up(stations: [Station], last: Int, fleet: Int, promise:
 
     partials_add_up(stations, last, fleet, promise, fleet + 1)
     weighed_is_partial(stations, last, fleet, :all)
-    weighed_is_partial(stations, last, fleet, :short_of(promise))
-    weighed_is_partial(stations, last, fleet, :at_least(promise))
   }
 }
 
@@ -113,6 +103,5 @@ proof fn partials_add_up(stations: [Station], last: Int, fleet: Int, promise: Si
   if count > 0 {
     here = count - 1
     partials_add_up(stations, last, fleet, promise, here)
-    prove adds_up(stations, last - 1, fleet - here, promise)
   }
 }

@@ -116,7 +116,6 @@ proof fn serves_smaller_fleet(
     min(stations[at].bays, plan.fleet) == min(own[at].bays, plan.fleet)
   } by {
     prove min(plan.fleet, stations[at].bays) == busy_bays(larger.stations[at], plan.fleet)
-    prove min(plan.fleet, own[at].bays) == busy_bays(plan.stations[at], plan.fleet)
   }
 
   prove every from: Fraction {
@@ -176,6 +175,8 @@ pub proof fn agrees_with_own_network(
       }
     } by {
       serves_smaller_fleet(share, stations, larger, own, plan)
+
+      // Both are now the availability of one network.
       convolution.availability_is_unique(share, listed, own, plan.fleet, plan.promise)
     }
   }

@@ -13,8 +13,6 @@ proof fn same_start(a: [Station], b: [Station], last: Int, n: Int, tally: Tally)
     } by {
       same_start(a, b, last - 1, rest, tally)
     }
-
-    same_next(a, b, last, n, tally)
   }
 }
 
@@ -26,21 +24,6 @@ proof fn same_next(a: [Station], b: [Station], last: Int, n: Int, tally: Tally) 
   }
 
   claim weighed(a, last, n, tally) == weighed(b, last, n, tally)
-
-  same_partial(a, b, last, n, tally, n + 1)
-  weighed_is_partial(a, last, n, tally)
-  weighed_is_partial(b, last, n, tally)
-}
-
-proof fn same_partial(a: [Station], b: [Station], last: Int, n: Int, tally: Tally, count: Int) {
-  require 0 < last < min(a.size, b.size), count <= n + 1, a[last] == b[last]
-  require every rest in 0..n + 1 {
-    weighed(a, last - 1, rest, tally) == weighed(b, last - 1, rest, tally)
-  }
-
-  claim partial(a, last, n, tally, count) == partial(b, last, n, tally, count)
-
-  if count > 0 { same_partial(a, b, last, n, tally, count - 1) }
 }
 
 spec fn total(stations: [Station], n: Int, tally: Tally) -> Int {
@@ -149,7 +132,6 @@ proof fn last_two_swap(stations: [Station], x: Station, y: Station, n: Int, tall
   two_are_partial(stations, x, y, n, tally, n + 1)
   sums_swap(stations, x, y, n, tally, n + 1, n + 1)
   two_are_partial(stations, y, x, n, tally, n + 1)
-  weighed_is_partial(stations + [y] + [x], stations.size + 1, n, tally)
 }
 
 proof fn same_last(a: [Station], b: [Station], added: Station, n: Int, tally: Tally) {
@@ -163,7 +145,6 @@ proof fn same_last(a: [Station], b: [Station], added: Station, n: Int, tally: Ta
   } by {
     same_start(a, a + [added], last, rest, tally)
     same_start(b, b + [added], last, rest, tally)
-    prove total(a, rest, tally) == total(b, rest, tally)
   }
 
   same_next(a + [added], b + [added], a.size, n, tally)
@@ -185,8 +166,6 @@ proof fn moves_last(before: [Station], moved: Station, after: [Station], n: Int,
 
     same_last(before + [moved] + between, before + between + [moved], last, n, tally)
     last_two_swap(before + between, moved, last, n, tally)
-    prove before + [moved] + after == before + [moved] + between + [last]
-    prove before + after + [moved] == before + between + [last] + [moved]
   }
 }
 
@@ -195,16 +174,10 @@ proof fn any_order(road: Station, a: [Station], b: [Station], n: Int, tally: Tal
   decreases b.size
   claim total([road] + a, n, tally) == total([road] + b, n, tally)
 
-  permutation_size(a, b)
   if b.last() is some(last) {
-    permutation_count_of(a, b, last)
-    prove a.has(last)
     if a.find(last) is some(at) {
       a_rest = a[..at] + a[at + 1..]
       b_rest = b[..b.size - 1]
-      prove a == a[..at] + [last] + a[at + 1..]
-      prove b == b_rest + [last]
-      prove is_permutation(a_rest, b_rest)
       prove every rest in 0..n + 1 {
         total([road] + a_rest, rest, tally) == total([road] + b_rest, rest, tally)
       } by {
@@ -213,8 +186,6 @@ proof fn any_order(road: Station, a: [Station], b: [Station], n: Int, tally: Tal
 
       same_last([road] + a_rest, [road] + b_rest, last, n, tally)
       moves_last([road] + a[..at], last, a[at + 1..], n, tally)
-      prove [road] + a == [road] + a[..at] + [last] + a[at + 1..]
-      prove [road] + a_rest + [last] == [road] + a[..at] + a[at + 1..] + [last]
       prove [road] + b == [road] + b_rest + [last]
     }
   }

@@ -31,7 +31,7 @@ proof fn weight_scales(a: Station, b: Station, fleet: Int, scale: Fraction, truc
     fewer = trucks - 1
     weight_scales(a, b, fleet, scale, fewer)
     weights_balance(a, fewer)
-    weights_balance(b, fewer)
+    weights_balance(b, fewer)  // Both divide by the same number of busy bays.
     step_scales(
       weight(a, fewer),
       weight(a, trucks),
@@ -62,8 +62,6 @@ proof fn step_scales(
   require busy > 0, a_next * busy == a * a_demand, b_next * busy == b * b_demand
   require b * b_factor == a * a_factor, b_demand * scale.below == a_demand * scale.above
   claim b_next * scale.below * b_factor == a_next * scale.above * a_factor
-
-  prove (b_next * scale.below * b_factor) * busy == (a_next * scale.above * a_factor) * busy
 }
 
 proof fn products_agree(a: Int, b: Int, c: Int, d: Int) {
@@ -115,7 +113,6 @@ proof fn partial_scales(
     rest = n - here
     partial_scales(a, b, last, n, tally, scale, here)
     weight_scales(a[last], b[last], n, scale, here)
-    prove weighs_scaled(a, b, last - 1, rest, tally, scale)
     big.exponents_add(scale.above, here, rest)
     big.exponents_add(scale.below, here, rest)
     products_agree(
