@@ -131,16 +131,20 @@ pub fn expected_trucks(stations: [Station], fleet: Count) -> ExpectedTrucks {
   // The expected numbers of trucks add up to exactly the fleet.
   claim result.parts.sum(part => part.value()) == fleet * result.whole.value()
 
-  var parts = List<Nat>()
+  var parts = List<Nat>(), sum = Nat.zero()
   for position in 0..stations.size {
+    invariant sum.value() == parts.sum(part => part.value())
     invariant parts.sum(part => part.value())
       == trucks_below(stations, stations.size - 1, fleet, position)
 
-    parts.push(weigh(stations, fleet, :trucks_at(position))[fleet])
+    here = weigh(stations, fleet, :trucks_at(position))[fleet]
+    sum = sum.add(here)
+    parts.push(here)
   }
 
+  // Every distribution was counted once for each truck, so the whole needn't be weighed.
   proof trucks_are_conserved(stations, stations.size - 1, fleet)
-  ExpectedTrucks { parts, whole: weigh(stations, fleet, :all)[fleet] }
+  ExpectedTrucks { parts, whole: ratio.quotient(sum, nat(fleet)) }
 }
 
 // The expected number of busy bays at each station.

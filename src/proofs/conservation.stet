@@ -1,5 +1,5 @@
 // Why the expected numbers of trucks add up to the fleet. The code works out each station's number
-// on its own, so this follows only from what they mean.
+// on its own, and relies on this to find the weight of all the distributions from their sum.
 part of convolution
 
 // The tallies of the trucks at the stations below `end`, added up.
