@@ -1,14 +1,7 @@
 # Notes
 
 ## Open questions
-- **What should the last line say if only something over the budget meets the target?** Worked out
-  from what's left, as the ticket for budgets asks, it would be `No listed option meets the target`,
-  which is untrue and breaks rule 4. On just those plans it says `No listed option within the budget
-  meets the target`, or with prices, `No listed option or priced mix within the budget meets the
-  target`.
-- **May it say `within the budget` whenever anything was left out?** It doesn't, since the ticket
-  keeps the old line. So when nothing that the budget pays for meets the target, the dearer options
-  and mixes are still solved, unseen, until one does, and the budget saves no time.
+None.
 
 ## Rules that must always hold
 1. The expected numbers of trucks at all stations add up to exactly my fleet, also as printed.
@@ -17,7 +10,8 @@
 4. No cheaper listed option or mix within my limits meets the target, and I'm told that nothing
    meets it only if nothing does.
 5. The chance of falling short counts every distribution of my fleet at its true weight, and
-   rounding never makes it look smaller or changes a verdict.
+   rounding never makes it look smaller. Every figure, row and verdict goes by exact values, however
+   near the target it is.
 6. The bottleneck that I'm shown is the station off the road whose bays are busiest.
 7. A mix that I'm shown is within my limits, costs exactly what my prices add up to, and has the
    availability that it would have as a listed option.
@@ -44,17 +38,24 @@
 - Mixes are ranked by lower cost, then more availability, then fewer trucks, then fewer bays, in the
   order of the `station` lines. The best mix is the first that meets the target or, if none does,
   the first with the most availability.
-- The table of mixes ends with the best, even if an option is cheaper or the mix gains nothing. A mix
-  that's ranked before it has a row if its exact chance of falling short is at most nine tenths of
-  the row above's, or for the first row, of the present fleet's. `--exact` has the same rows, after
-  the options.
+- The table of mixes ends with the best, however little it gains and however much it costs, and even
+  if an option is cheaper. When nothing meets the target, that row shows the most that the limits and
+  the budget can buy.
+- A mix that's ranked before the best has a row if its exact chance of falling short is at most nine
+  tenths of the row above's, or for the first row, of the present fleet's. `--exact` has the same
+  rows, after the options.
 - A budget is written as a cost is, may be 0, and is refused if it's given twice. It's printed after
   the bottleneck, even if there's nothing to buy.
 - An option or a mix that costs more than the budget, counting its setup, is left out, and one that
   costs exactly the budget stays. The tables, `--exact` and the recommendation go by what's left, so
   the best mix is the best that the budget pays for. A table with no rows isn't printed.
+- The last line says `within the budget` exactly when nothing that the budget pays for meets the
+  target and something dearer does. To find that out, a listed option over the budget may take as
+  long as it would with no budget.
 - A budget excuses no mistake. A faulty option is refused whatever it costs, and too many mixes or
   too dear a one go by the limits alone.
+- An ordinary priced plan takes under five seconds for up to 300 trucks, and under ten for 500, even
+  with a small budget or a target that no mix meets. Larger fleets have no set time.
 - A cheap listed option needn't shorten the search for mixes, and things that are free, or nearly so,
   needn't be quick.
 - A price is refused if it repeats a thing, has a limit that isn't from 1 to 500, or is for the road,

@@ -104,21 +104,35 @@ bays off the road cost more: one such station makes that 14 seconds for 1,000 tr
 minute for 2,000. So do more stations and longer numbers: 1,000 trucks at 20 stations take about 15
 seconds, and shares with 15 decimals take ten times as long as shares with two.
 
-A mix takes as long as an option, and only those that cost no more than the first to meet the target
-are solved. The first plan in [test/mixes.sh](test/mixes.sh) has 120 trucks and allows 19,763 mixes,
-and takes about a tenth of a second. **When no mix meets the target, all are solved, and that plan takes
-about 2 minutes,** even if a listed option meets it. The same limits take 4 seconds for the example's 24
-trucks. A thing that's free or nearly so is tried in every amount: at 120 trucks, free wash bays up to
-500 take 4 seconds, and free trucks up to 500 nearly a minute.
+Mixes share most of their work, and the search ends with the cheapest that meets the target. These are
+the times for the depot in [test/speed.sh](test/speed.sh), with its bays in step with its fleet. It has
+five stations, one of them unlimited, and its prices for trucks and three kinds of bay allow 19,763
+mixes.
+
+| Trucks | Plan | Seconds | Memory |
+|-:|-|-:|-:|
+| 120 | No mix meets the target, with no budget or a budget of 0 | 0.7 | 85 MB |
+| 300 | The answer is 10 trucks and 3 bays, or is over the budget | 0.8 | 90 MB |
+| 500 | The answer is 10 trucks and 4 bays, or is over the budget, or there's none | 2 | 220 MB |
+| 1,000 | The answer is 14 trucks and 3 bays, or there's none | 21 | 590 MB |
 
 What's over the budget is only solved if nothing within it meets the target, to find out whether more
-money would help. So a budget that's too small saves no time: with one, the plan above still takes
-about 2 minutes if no mix meets its target.
+money would help. So a budget that's too small saves no time. A thing that's free or nearly so is tried
+in every amount: at 120 trucks, free wash bays or free trucks up to 500 take under a second.
+
+**These can still take minutes,** and nothing is printed until the end:
+- A fleet of well over 1,000. The priced depot above takes nearly 4 minutes and 1 GB for 2,000 trucks.
+- A search that goes through many thousands of choices of bays, which take far longer than choices of
+  trucks. If only that depot's three kinds of bay are priced, each up to 26, and no mix meets the
+  target, it takes 5 seconds for 120 trucks and 4 minutes for 500.
+- Listed options that add thousands of trucks, or many options for a large fleet. Each is solved on
+  its own, and may be even if it's over the budget.
 
 ## What's proved, and what's tested
 The proofs begin at the plan as it was read, and hold for every run that finishes without a panic.
 They cover the results and the advice, but not how those are put together into a report. They rely on
-the claims of the standard library and its big integers.
+the claims of the standard library and its big integers. A mix's availability means the one that it
+would have as a listed option, supposing that solving it that way would finish too.
 
 Proved of the numbers:
 - The check on the routing's totals fails exactly when the shares leaving some station don't total one.
@@ -134,6 +148,7 @@ Proved of the numbers:
 
 Proved of the advice, where a mix is any that your limits allow:
 - Each option and mix is judged with just the trucks and bays that it adds.
+- Sharing work among the mixes changes no availability, whatever order they come in.
 - `meets` or `misses`, and `met` or `missed`, go by the exact availability, as the advice does. An
   availability that equals the target meets it.
 - The advice is to buy nothing exactly when the fleet already meets the target.
@@ -152,20 +167,22 @@ Proved of the advice, where a mix is any that your limits allow:
 Checked on every run, which panics if one fails:
 - As many trucks reach each station as leave it, at the rates of visits that were worked out from the
   routing. The check is proved right, and working out the rates is only tested.
-- Reducing a fraction leaves no remainder. The library's `gcd` isn't proved.
+- Reducing a fraction, or the stations' loads, leaves no remainder. The library's `gcd` isn't proved.
 
 Only tested:
-- Reading the plan, including its budget, and refusing it for anything but its totals, such as trucks
-  that are stranded, too many mixes or too dear a one.
+- Reading the plan, including its budget, and refusing it for anything but its totals, such as a count
+  with a sign, trucks that are stranded, too many mixes or too dear a one.
 - Which mixes get a row before the best, and which mix wins a tie in both cost and availability.
 - That Gordon and Newell's weights give the long-run chances. That's their theorem.
 - Putting each result in its place in the report, and naming the bottleneck.
 - Putting the advice into words: what the last line names, and whether it says `within the budget`.
 - That a plan without a budget gets the report that it did before there were budgets.
 - The printed target, budget, costs, totals and busy bays, the fractions of `--exact`, and the exit codes.
-- That a run finishes, and doesn't panic.
+- That a run finishes, how long it takes, and that it doesn't panic.
 
 The tests solve small random plans independently, as a Markov chain in exact arithmetic, and compare
 every line of the report with that. Their targets are at an availability, or a hair to either side.
 For plans with prices, they solve and rank every mix, and with a budget, they strike out the dearer
-rows.
+rows. For fleets that are too large for the chain, they compare the table of mixes with solving each
+on its own. [test/drawn_depots.sh](test/drawn_depots.sh) gives each of eight random depots of up to 500
+trucks ten seconds.

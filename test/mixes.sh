@@ -2,7 +2,7 @@
 set -eu
 # Plans whose limits allow as many mixes as they may, or nearly.
 
-# Solving all 19,763 mixes would take minutes, and the answer is among the cheapest few.
+# The answer is among the cheapest few of these 19,763 mixes.
 cat > plan <<END
 fleet 120
 promise 110 on road
