@@ -46,7 +46,7 @@ whole plan.
 |-|-|
 | `fleet 24` | The trucks that you own. |
 | `promise 20 on road` | The trucks that should be working, and the station where they work. |
-| `target 95%` | The share of the time in which the promise has to hold. |
+| `target 95%` | The availability that you need: the long-run share of the time in which at least the promised number of trucks is on the road. |
 | `station workshop bays 2 time 2.5d` | A station's bays, or `unlimited`, and its average service time in `min`, `h` or `d` (24 hours). |
 | `route inspection -> workshop 40%` | The share of the trucks leaving one station that go to another, or back to the same one. |
 | `option cost 205000 trucks +1 workshop +1` | An expansion: its cost, with up to two decimals, and the trucks and bays that it adds. List as many as you like. |
@@ -62,8 +62,8 @@ the road. If it has `unlimited` bays, they're all driven.
 
 ## Mixes
 With prices, it finds the cheapest mix of trucks and bays within your limits, which may allow up to
-20,000 mixes. Listed options stay alternatives, and the recommendation is the cheapest of both kinds
-that meets the target. Replace the example's options with:
+20,000 mixes. Listed options are never combined with each other or with a mix, and the recommendation
+is the cheapest of both kinds that meets the target. Replace the example's options with:
 
     price trucks 85000 up to 10
     price workshop 120000 up to 3 setup 40000
