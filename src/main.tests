@@ -38,6 +38,7 @@ test "a plan that isn't text exits with 1, and one that can't be read with 2" wi
     scenarios.write_file("binary", [0xff])
     expect run_command("binary") == error(1, "the plan isn't UTF-8 text")
     expect run_command("x") == error(2, "\"x\": no such file or folder")
+    expect run_command("missing.plan") == error(2, "\"missing.plan\": no such file or folder")
   })
 }
 

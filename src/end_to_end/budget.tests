@@ -156,6 +156,31 @@ test "doesn't say that no option meets the target if one over the budget does" w
   })
 }
 
+test "reads a budget a cent short, in a plan with a byte order mark, CR LF and comments"
+    with scenarios {
+  plan = """
+    \u{feff}# Customers are promised 20 working trucks, 95% of the time.
+    {depot}target 95%
+
+    {depot_options}budget 204999.99  # a cent short
+
+    """
+
+  expected = """
+    {depot_at_95}
+    Budget: 204,999.99
+
+    Option                   Cost  Falls short  Availability  Target
+    1 bay at workshop  120,000.00      8.5522%      91.4478%  missed
+    2 spare trucks     170,000.00     12.9247%      87.0753%  missed
+
+    No listed option within the budget meets the target
+
+    """
+
+  with_tool(() => expect_report("-", plan.replace("\n", "\r\n"), expected))
+}
+
 test "doesn't say that no mix meets the target if one over the budget does" with scenarios {
   expected = """
     {depot_at_95}

@@ -69,6 +69,100 @@ test "a mix that's a hair under the target misses it" with scenarios {
   with_tool(() => expect_report("--exact", "{plan}price trucks 100 up to 010\n", expected))
 }
 
+test "a mix that still always falls short has no row" with scenarios {
+  plan = """
+    fleet 1
+    promise 3 on road
+    target 1/2
+    station road bays unlimited time 3d
+    station shop bays unlimited time 1d
+    route road -> shop 100%
+    route shop -> road 100%
+    price trucks 100 up to 5
+    """
+
+  expected = """
+    Promise: 3 on road, from a fleet of 1
+    Chance of falling short: 100.0000%
+    Availability: 0.0000%, which misses the target of 50%
+
+    Station       Bays  Expected trucks  Bays busy
+    road     unlimited            0.750          -
+    shop     unlimited            0.250          -
+    Total                         1.000
+
+    Bottleneck: none, since no station off the road has limited bays
+
+    Mix               Cost  Falls short  Availability  Target
+    2 spare trucks  200.00     57.8125%      42.1875%  missed
+    3 spare trucks  300.00     26.1719%      73.8281%  met
+
+    Recommended: 3 spare trucks, for 300.00
+
+    Exact chance of falling short: 1
+    Exact expected trucks at road: 3/4
+    Exact expected trucks at shop: 1/4
+    Exact chance of falling short with 2 spare trucks: 37/64
+    Exact chance of falling short with 3 spare trucks: 67/256
+
+    """
+
+  with_tool(() => expect_report("--exact", plan, expected))
+}
+
+test "a mix that cuts the chance of falling short by exactly a tenth has a row" with scenarios {
+  plan = """
+    fleet 1
+    promise 1 on road
+    target 100%
+    station road bays unlimited time 1d
+    station shop bays unlimited time 9d
+    route road -> shop 1
+    route shop -> road 1
+    price trucks 10 up to 3
+    """
+
+  expected = """
+    Promise: 1 on road, from a fleet of 1
+    Chance of falling short: 90.0000%
+    Availability: 10.0000%, which misses the target of 100%
+
+    Station       Bays  Expected trucks  Bays busy
+    road     unlimited            0.100          -
+    shop     unlimited            0.900          -
+    Total                         1.000
+
+    Bottleneck: none, since no station off the road has limited bays
+
+    Mix              Cost  Falls short  Availability  Target
+    1 spare truck   10.00     81.0000%      19.0000%  missed
+    2 spare trucks  20.00     72.9000%      27.1000%  missed
+    3 spare trucks  30.00     65.6100%      34.3900%  missed
+
+    No listed option or priced mix meets the target
+
+    """
+
+  with_tool(() => expect_report("", plan, expected))
+}
+
+test "free bays are only bought as far as trucks could use them" with scenarios {
+  expected = """
+    Promise: 2 on road, from a fleet of 3
+    Chance of falling short: 33.3334%
+    Availability: 66.6666%, which misses the target of 70%
+
+    {twin_stations}
+    Mix             Cost  Falls short  Availability  Target
+    2 bays at shop  0.00     28.3583%      71.6417%  met
+
+    Recommended: 2 bays at shop, for 0.00
+
+    """
+
+  with_tool(() => expect_report("", "{twins}target 70%\nprice shop 0 up to 9\n", expected))
+}
+
 test "shows the mix with the most availability if nothing meets the target" with scenarios {
   lines = """
     target 99.9%

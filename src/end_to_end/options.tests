@@ -1,6 +1,6 @@
 // The table of listed options, and which of them is recommended.
 import server/scenarios { run_command }
-import /src/main { expect_lines, with_tool }
+import /src/main { expect_lines, expect_report, with_tool }
 import ./plans { one_spare }
 
 test "prices the options, cheapest first, and recommends one" with scenarios {
@@ -67,4 +67,57 @@ test "--exact gives each option its own fraction, in the plan's order" with scen
     report = run_command("--exact", input: one_spare + options).stdout
     expect report.cut_text("Exact expected trucks at shop: 4/37\n").1 == fractions
   })
+}
+
+test "options of equal cost keep their order, and the one with the most availability wins"
+    with scenarios {
+  plan = """
+    fleet 2
+    promise 1 on road
+    target 95%
+    station shop bays 1 time 36h
+    station road bays 1 time 6d
+    route road -> shop 1
+    route shop -> shop 1/4
+    route shop -> road 0.75
+    option cost 900 trucks +3
+    option cost 500 trucks +1
+    option cost 500 trucks +1 shop +1
+    option cost 20.5 road +1
+    option cost 500 shop +1 trucks +1
+    """
+
+  expected = """
+    Promise: 1 on road, from a fleet of 2
+    Chance of falling short: 7.6924%
+    Availability: 92.3076%, which misses the target of 95%
+
+    Station  Bays  Expected trucks  Bays busy
+    road        1            1.615      92.3%
+    shop        1            0.385      30.8%
+    Total                    2.000
+
+    Bottleneck: shop
+
+    Option                           Cost  Falls short  Availability  Target
+    1 bay at road                   20.50     11.7648%      88.2352%  missed
+    1 spare truck                  500.00      2.5000%      97.5000%  met
+    1 spare truck + 1 bay at shop  500.00      0.6623%      99.3377%  met
+    1 spare truck + 1 bay at shop  500.00      0.6623%      99.3377%  met
+    3 spare trucks                 900.00      0.2748%      99.7252%  met
+
+    Recommended: 1 spare truck + 1 bay at shop, for 500.00
+
+    Exact chance of falling short: 1/13
+    Exact expected trucks at road: 21/13
+    Exact expected trucks at shop: 5/13
+    Exact chance of falling short with 3 spare trucks: 1/364
+    Exact chance of falling short with 1 spare truck: 1/40
+    Exact chance of falling short with 1 spare truck + 1 bay at shop: 1/151
+    Exact chance of falling short with 1 bay at road: 2/17
+    Exact chance of falling short with 1 spare truck + 1 bay at shop: 1/151
+
+    """
+
+  with_tool(() => expect_report("--exact", plan, expected))
 }

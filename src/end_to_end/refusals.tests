@@ -1,7 +1,7 @@
 // How a refusal reaches the planner. plan_file.tests goes through all the reasons for one.
 import server/scenarios
 import /src/main { expect_refusal, with_tool }
-import ./plans { depot, one_spare, one_truck }
+import ./plans { depot, depot_options, one_spare, one_truck }
 
 test "a refusal exits with 1, and names the line if one is at fault" with scenarios {
   with_tool(() => {
@@ -11,6 +11,28 @@ test "a refusal exits with 1, and names the line if one is at fault" with scenar
       "the shares leaving road total 99%, not 100%",
     )
   })
+}
+
+test "shares that are a tenth of a percent short are refused" with scenarios {
+  plan = "{depot.replace("wash 60%", "wash 59.9%")}target 95%\n{depot_options}"
+  with_tool(() => expect_refusal(plan, "the shares leaving inspection total 99.9%, not 100%"))
+}
+
+test "a station that trucks never leave is refused" with scenarios {
+  plan = """
+    fleet 3
+    promise 2 on road
+    target 70%
+    station road bays 2 time 4d
+    station shop bays 1 time 1d
+    station scrapyard bays unlimited time 1d
+    route road -> shop 1
+    route shop -> road 99%
+    route shop -> scrapyard 1%
+    route scrapyard -> scrapyard 1
+    """
+
+  with_tool(() => expect_refusal(plan, "no route leads from scrapyard to road, even indirectly"))
 }
 
 test "a comment doesn't swallow the options that follow it after a bare CR" with scenarios {
