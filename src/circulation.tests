@@ -40,13 +40,7 @@ test "the machine repair problem, by hand" {
 
 // The stations form a ring, and each pair is its bays and minutes.
 fn bottlenecks(ring: [(Int?, Int)]) -> List<Int> {
-  places = List.filled_by(ring.size, at => Place {
-    bays: ring[at].0,
-    minutes: ring[at].1,
-    parts: List.filled_by(ring.size, to => if to == (at + 1) % ring.size { 1 } else { 0 }),
-  })
-
-  found = solve(markov.plan_of(places, fleet: 4, promise: 1))
+  found = solve(markov.plan_of(markov.ring(ring), fleet: 4, promise: 1))
   List.filled_by(ring.size, at => at).filter(at => found.is_bottleneck(at))
 }
 

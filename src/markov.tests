@@ -112,6 +112,15 @@ pub fn places_from(drafts: [Draft]) -> List<Place> {
   })
 }
 
+// Places that each send all their trucks to the next. Each pair is a place's bays and minutes.
+pub fn ring(pairs: [(Int?, Int)]) -> List<Place> {
+  List.filled_by(pairs.size, at => Place {
+    bays: pairs[at].0,
+    minutes: pairs[at].1,
+    parts: List.filled_by(pairs.size, to => if to == (at + 1) % pairs.size { 1 } else { 0 }),
+  })
+}
+
 // The same places, as the program takes them.
 pub fn plan_of(places: [Place], fleet: Count, promise: Count) -> Plan {
   Plan {

@@ -1,4 +1,4 @@
-import ./markov { Draft, Place }
+import ./markov { Draft }
 import ./plan { Price, not_for_sale }
 
 fn up_to(limit: Size) -> Price { Price { ..not_for_sale, limit } }
@@ -27,12 +27,7 @@ test "in any order, each mix has the availability that it would as a listed opti
 
 // A ring of 80 trucks, with each station's bays and limit.
 fn ring_solver(stations: [(Int?, Size)]) -> MixSolver {
-  places = List.filled_by(stations.size, at => Place {
-    bays: stations[at].0,
-    minutes: 1,
-    parts: List.filled_by(stations.size, to => if to == (at + 1) % stations.size { 1 } else { 0 }),
-  })
-
+  places = markov.ring(stations.map(((bays, _)) => (bays, 1)))
   prices = Prices { trucks: up_to(30), bays: stations.map(((_, limit)) => up_to(limit)) }
   MixSolver(markov.plan_of(places, fleet: 80, promise: 1), prices)
 }

@@ -25,10 +25,12 @@ test "lists the mixes by cost, then trucks and then bays, and charges a setup on
   ]
 }
 
-type Limit = Int where 0 <= it <= 3
-data Quote { unit: u8, setup: u8, limit: Limit }
+pub type Limit = Int where 0 <= it <= 3
 
-fn Quote.price(self) -> Price {
+// A price that a test can have generated.
+pub data Quote { unit: u8, setup: u8, limit: Limit }
+
+pub fn Quote.price(self) -> Price {
   Price { unit: Money.units(@unit), setup: Money.units(@setup), limit: @limit }
 }
 

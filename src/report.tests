@@ -5,7 +5,11 @@ import ./plan_file
 
 type Small = Int where 0 <= it <= 2
 type StationCount = Int where 1 <= it <= 3
-data Offer { cost: Small, trucks: Small, bays: [Small; 3] }
+
+// What an offer or a mix adds. An offer is a listed option.
+data Extras { trucks: Small, bays: [Small; 3] }
+data Offer { cost: Small, extras: Extras }
+
 type Limit = Int where 1 <= it <= 2
 data Quote { unit: Small, setup: Small, limit: Limit }
 
@@ -37,10 +41,10 @@ fn Depot.new(
   for drawn in offers {
     var offer = drawn else continue
     for at in 0..3 {
-      if at >= places.size or places[at].bays is none { offer.bays[at] = 0 }
+      if at >= places.size or places[at].bays is none { offer.extras.bays[at] = 0 }
     }
 
-    if offer.trucks + offer.bays.sum() > 0 { listed.push(offer) }
+    if offer.extras.trucks + offer.extras.bays.sum() > 0 { listed.push(offer) }
   }
 
   var priced = quotes
@@ -88,8 +92,8 @@ fn Depot.text(self, target: Ratio, seed: u64) -> Text {
   rng.shuffle(edit lines)
   for offer in @offers {
     var additions = List<Text>()
-    if offer.trucks > 0 { additions.push("trucks +{offer.trucks}") }
-    for at, extra in offer.bays {
+    if offer.extras.trucks > 0 { additions.push("trucks +{offer.extras.trucks}") }
+    for at, extra in offer.extras.bays {
       if extra > 0 { additions.push("{names[at]} +{extra}") }
     }
 
@@ -101,7 +105,7 @@ fn Depot.text(self, target: Ratio, seed: u64) -> Text {
 }
 
 // `order` has the stations' positions as the report lists them: the road, and then as in the plan.
-fn Offer.name(self, order: [Int]) -> Text {
+fn Extras.name(self, order: [Int]) -> Text {
   var additions = List<Text>()
   if @trucks > 0 {
     additions.push(["1 spare truck", "2 spare trucks"][@trucks - 1])
@@ -119,13 +123,13 @@ fn Offer.name(self, order: [Int]) -> Text {
 
 data Chances { kept: Ratio, short: Ratio }
 
-fn Depot.chances(self, offer: Offer) -> Chances {
+fn Depot.chances(self, extras: Extras) -> Chances {
   places = List.filled_by(@places.size, at => Place {
     ..@places[at],
-    bays: @places[at].bays.map(bays => bays + offer.bays[at]),
+    bays: @places[at].bays.map(bays => bays + extras.bays[at]),
   })
 
-  states = markov.long_run(places, @fleet + offer.trucks)
+  states = markov.long_run(places, @fleet + extras.trucks)
   Chances {
     kept: markov.average(states, trucks => if trucks[0] >= @promise { 1 } else { 0 }),
     short: markov.average(states, trucks => if trucks[0] < @promise { 1 } else { 0 }),
@@ -157,8 +161,8 @@ fn percent(millionths: Int) -> Text { "{millionths / 10_000}.{(millionths % 10_0
 fn Chances.kept_text(self) -> Text { percent(floor(@kept, 1_000_000)) }
 fn Chances.short_text(self) -> Text { percent(1_000_000 - floor(@kept, 1_000_000)) }
 
-// An offer or a mix, solved. A mix's `offer` only says what it adds.
-data Row { offer: Offer, cost: Int, chances: Chances }
+// An offer or a mix, solved.
+data Row { extras: Extras, cost: Int, chances: Chances }
 
 fn Row.meets(self, target: Ratio) -> Bool { not @chances.kept.is_below(target) }
 
@@ -179,8 +183,8 @@ fn Depot.ranked_mixes(self, order: [Int]) -> List<Row> {
           if count > 0 and @quotes[at] is some(quote) { cost += count * quote.unit + quote.setup }
         }
 
-        offer = Offer { cost: 0, trucks, bays: [0, shop, wash] }
-        mixes.push(Row { offer, cost, chances: @chances(offer) })
+        extras = Extras { trucks, bays: [0, shop, wash] }
+        mixes.push(Row { extras, cost, chances: @chances(extras) })
       }
     }
   }
@@ -189,8 +193,8 @@ fn Depot.ranked_mixes(self, order: [Int]) -> List<Row> {
     mix => (
       mix.cost,
       mixes.count(other => mix.chances.kept.is_below(other.chances.kept)),
-      mix.offer.trucks,
-      order.map(at => mix.offer.bays[at]),
+      mix.extras.trucks,
+      order.map(at => mix.extras.bays[at]),
     )
   )
 }
@@ -218,7 +222,7 @@ fn table_lines(heading: Str, rows: [Row], order: [Int], target: Ratio) -> List<T
   for row in rows {
     chances = "{row.chances.short_text()} {row.chances.kept_text()}"
     verdict = if row.meets(target) { "met" } else { "missed" }
-    lines.push("{row.offer.name(order)} {row.cost}.00 {chances} {verdict}")
+    lines.push("{row.extras.name(order)} {row.cost}.00 {chances} {verdict}")
   }
 
   lines
@@ -234,7 +238,7 @@ fn Depot.advice_line(self, rows: [Row], order: [Int], now: Chances, target: Rati
   if not now.kept.is_below(target) {
     "Recommended: nothing, since the fleet already meets the target"
   } else if best.first() is some(row) {
-    "Recommended: {row.offer.name(order)}, for {row.cost}.00"
+    "Recommended: {row.extras.name(order)}, for {row.cost}.00"
   } else if @quotes.all(quote => quote is none) {
     "No listed option{scope} meets the target"
   } else {
@@ -292,7 +296,7 @@ fn Depot.exact_lines(self, states: [State], order: [Int], now: Chances, rows: [R
 
   for row in rows {
     chance = row.chances.short.fraction_text()
-    lines.push("Exact chance of falling short with {row.offer.name(order)}: {chance}")
+    lines.push("Exact chance of falling short with {row.extras.name(order)}: {chance}")
   }
 
   lines
@@ -306,15 +310,20 @@ fn Depot.check_report(self, aim: u8, nudge: Nudge, seed: u64) {
     .sorted_by(at => if at == 0 { -1 } else { draft.find_bytes("station {names[at]}") else -1 })
 
   states = markov.long_run(@places, @fleet)
-  now = @chances(Offer { cost: 0, trucks: 0, bays: [0, 0, 0] })
-  offered = @offers.map(offer => Row { offer, cost: offer.cost, chances: @chances(offer) })
+  now = @chances(Extras { trucks: 0, bays: [0, 0, 0] })
+  offered = @offers.map(offer => Row {
+    extras: offer.extras,
+    cost: offer.cost,
+    chances: @chances(offer.extras),
+  })
+
   ranked = @ranked_mixes(order)
   rows = offered + ranked
   target = nudged((rows.get(Int(aim) % (rows.size + 1))?.chances else now).kept, nudge)
   listed = @within_budget(offered)
   shown = shown_mixes(@within_budget(ranked), now, target)
 
-  // Blank lines and the widths of columns are left to main.tests.
+  // Blank lines and the widths of columns are left to the tests in end_to_end/.
   printed = write(plan_file.parse(@text(target, seed)), with_fractions: true)
     .lines()
     .filter(line => not line.is_empty())

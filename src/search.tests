@@ -2,6 +2,7 @@ import ./markov { Draft }
 import ./outcome { assess }
 import ./plan { Price, not_for_sale }
 import ./plan_file
+import ./pricing { Quote }
 
 // Each row's cost, spare trucks and extra bays.
 fn rows(text: Str) -> List<Text> {
@@ -78,11 +79,10 @@ test "the best mix that the budget pays for has a row, even if it had none witho
 
 type Fleet = Int where 1 <= it <= 20
 type Spares = Int where 0 <= it <= 12
-type Small = Int where 0 <= it <= 2
-data Quote { unit: Small, setup: Small, limit: Small }
 
-fn Quote.price(self) -> Price {
-  Price { unit: Money.units(@unit), setup: Money.units(@setup), limit: @limit }
+// Amounts of up to two cents make ties common, and limits of up to two keep the mixes few.
+fn small_price(quote: Quote) -> Price {
+  Quote { unit: quote.unit % 3, setup: quote.setup % 3, limit: min(quote.limit, 2) }.price()
 }
 
 // The table of mixes, when each is solved as a listed option would be, and then they're ranked.
@@ -122,11 +122,11 @@ test "the rows are those of solving each mix on its own" (
 ) {
   places = markov.places_from(drafts)
   prices = Prices {
-    trucks: Price { ..quotes[0].price(), limit: spares },
+    trucks: Price { ..small_price(quotes[0]), limit: spares },
     bays: List.filled_by(4, at => if at == 0 or places[at].bays is none {
       not_for_sale
     } else {
-      quotes[at].price()
+      small_price(quotes[at])
     }),
   }
 
