@@ -6,6 +6,7 @@ import ./circulation { Circulation }
 import ./numbers
 import ./outcome { Outcome }
 import ./plan { Option, Plan }
+import ./purchase { Purchase }
 import ./ratio { Ratio, nat }
 
 pub fn write(plan: Plan, with_fractions: Bool) -> Text {
@@ -18,9 +19,7 @@ pub fn write(plan: Plan, with_fractions: Bool) -> Text {
   ]
 
   if plan.budget is some(budget) { sections.push("Budget: {budget.text().with_commas()}\n") }
-  sections.push(
-    "{option_table(plan, advised)}{mix_table(plan, advised)}{recommendation(plan, advised)}\n"
-  )
+  sections.push(advice_section(plan, advised))
   if with_fractions { sections.push(exact_section(plan, found, advised)) }
   sections.join("\n")
 }
@@ -143,50 +142,43 @@ fn option_text(plan: Plan, option: Option) -> Text {
   additions.join(" + ")
 }
 
-fn option_row(plan: Plan, option: Option, outcome: Outcome) -> List<Text> {
+fn purchase_row(plan: Plan, shown: Purchase) -> List<Text> {
   claim result.size == 5
-  claim shows_shortfall(result[2], outcome.availability)
-  claim shows_availability(result[3], outcome.availability)
+  claim shows_shortfall(result[2], shown.outcome.availability)
+  claim shows_availability(result[3], shown.outcome.availability)
 
   // The table gives the same verdict that the recommendation went by.
-  claim result[4] == if outcome.meets_target { "met" } else { "missed" }
+  claim result[4] == if shown.outcome.meets_target { "met" } else { "missed" }
 
   [
-    option_text(plan, option),
-    option.cost.text().with_commas(),
-    shortfall_text(outcome.availability),
-    availability_text(outcome.availability),
-    if outcome.meets_target { "met" } else { "missed" },
+    option_text(plan, shown.option),
+    shown.option.cost.text().with_commas(),
+    shortfall_text(shown.outcome.availability),
+    availability_text(shown.outcome.availability),
+    if shown.outcome.meets_target { "met" } else { "missed" },
   ]
 }
 
 // A table and then a blank line, or nothing if there are no rows.
-fn expansion_table(heading: Str, rows: [List<Text>]) -> Text {
-  if rows.is_empty() { return "" }
+fn purchase_table(plan: Plan, heading: Str, purchases: [Purchase]) -> Text {
+  if purchases.is_empty() { return "" }
 
   headings: List<List<Text>> = [[heading, "Cost", "Falls short", "Availability", "Target"]]
+  rows = purchases.map(shown => purchase_row(plan, shown))
   "{unicode.format_table(headings + rows, [:left, :right, :right, :right, :left])}\n"
 }
 
-// The options from the cheapest to the dearest.
-fn option_table(plan: Plan, advised: Advice) -> Text {
-  rows = List
-    .filled_by(advised.options.size, at => at)
-    .sorted_by(at => advised.options[at].cost)
-    .map(at => option_row(plan, advised.options[at], advised.with_options[at]))
-  expansion_table("Option", rows)
-}
-
-fn mix_table(plan: Plan, advised: Advice) -> Text {
-  expansion_table("Mix", advised.mixes.map(mix => option_row(plan, mix.option, mix.outcome)))
+fn advice_section(plan: Plan, advised: Advice) -> Text {
+  options = purchase_table(plan, "Option", advised.listed.sorted_by(shown => shown.option.cost))
+  mixes = purchase_table(plan, "Mix", advised.priced)
+  "{options}{mixes}{recommendation(plan, advised)}\n"
 }
 
 fn recommendation(plan: Plan, advised: Advice) -> Text {
   choices = if plan.prices is none { "listed option" } else { "listed option or priced mix" }
   match advised.verdict {
     :already_met => "Recommended: nothing, since the fleet already meets the target"
-    :buy(at) => purchase_line(plan, advised.options[at])
-    :buy_mix(at) => purchase_line(plan, advised.mixes[at].option)
+    :buy(chosen) => purchase_line(plan, chosen.option)
     :over_budget(_) => "No {choices} within the budget meets the target"
     :out_of_reach => "No {choices} meets the target"
   }
@@ -205,13 +197,12 @@ fn exact_section(plan: Plan, found: Circulation, advised: Advice) -> Text {
     text.add("Exact expected trucks at {station.name}: {trucks.fraction_text()}\n")
   }
 
-  for at, option in advised.options { text.add(exact_line(plan, option, advised.with_options[at])) }
-  for mix in advised.mixes { text.add(exact_line(plan, mix.option, mix.outcome)) }
+  for shown in advised.listed + advised.priced { text.add(exact_line(plan, shown)) }
 
   text
 }
 
-fn exact_line(plan: Plan, option: Option, outcome: Outcome) -> Text {
-  chance = outcome.availability.complement().fraction_text()
-  "Exact chance of falling short with {option_text(plan, option)}: {chance}\n"
+fn exact_line(plan: Plan, shown: Purchase) -> Text {
+  chance = shown.outcome.availability.complement().fraction_text()
+  "Exact chance of falling short with {option_text(plan, shown.option)}: {chance}\n"
 }

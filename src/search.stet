@@ -6,14 +6,13 @@ import ./mix_solver { MixSolver, is_as_listed }
 import ./outcome { Outcome }
 import ./plan { Money, Option, Plan, Prices }
 import ./pricing { is_mix }
+import ./purchase { Purchase }
 import ./ratio { Ratio, is_equal, is_less }
-
-pub data Mix { option: Option, outcome: Outcome }
 
 // Whether a mix of this cost and availability leaves `best` as the best. A cheaper one has to miss
 // the target and have less availability. No other may have more, unless it's dearer and `best`
 // meets the target.
-pub spec fn stays_best(best: Mix, cost: Money, availability: Ratio, target: Ratio) -> Bool {
+pub spec fn stays_best(best: Purchase, cost: Money, availability: Ratio, target: Ratio) -> Bool {
   opaque
   if cost < best.option.cost {
     is_less(availability, target) and is_less(availability, best.outcome.availability)
@@ -25,13 +24,13 @@ pub spec fn stays_best(best: Mix, cost: Money, availability: Ratio, target: Rati
 }
 
 // The rows of the table of mixes. The last is the best mix that the budget pays for.
-pub fn mixes_to_show(plan: Plan, prices: Prices, current: Outcome) -> List<Mix> {
+pub fn mixes_to_show(plan: Plan, prices: Prices, current: Outcome) -> List<Purchase> {
   require prices.bays.size == plan.stations.size
-  claim every mix in result {
-    is_mix(mix.option, prices)
-      and plan.can_afford(mix.option.cost)
-      and is_as_listed(mix.outcome.availability, plan, mix.option)
-      and mix.outcome.meets_target == not is_less(mix.outcome.availability, plan.target)
+  claim every found in result {
+    is_mix(found.option, prices)
+      and plan.can_afford(found.option.cost)
+      and is_as_listed(found.outcome.availability, plan, found.option)
+      and found.outcome.meets_target == not is_less(found.outcome.availability, plan.target)
   }
 
   claim every rival: Option {
@@ -44,15 +43,15 @@ pub fn mixes_to_show(plan: Plan, prices: Prices, current: Outcome) -> List<Mix> 
 
   leaders =
     find_leaders(plan, prices, pricing.all_mixes(prices).filter(mix => plan.can_afford(mix.cost)))
-  var shown = List<Mix>()
-  for at, mix in leaders {
+  var shown = List<Purchase>()
+  for at, leader in leaders {
     // The last leader is always shown.
     invariant at == 0
       or at < leaders.size
       or (shown.size > 0 and identical(shown[shown.size - 1], leaders[at - 1]))
 
     above = shown.last()?.outcome else current
-    if at == leaders.size - 1 or is_real_gain(above, mix.outcome) { shown.push(mix) }
+    if at == leaders.size - 1 or is_real_gain(above, leader.outcome) { shown.push(leader) }
   }
 
   shown
@@ -94,16 +93,16 @@ fn is_real_gain(before: Outcome, after: Outcome) -> Bool {
 //
 // Solving the mixes is what takes the time, so the search ends at the first that costs more than
 // one that meets the target.
-fn find_leaders(plan: Plan, prices: Prices, mixes: [Option]) -> List<Mix> {
+fn find_leaders(plan: Plan, prices: Prices, mixes: [Option]) -> List<Purchase> {
   proved require every mix in mixes { mix.bays.size == plan.stations.size }
   proved require every later in 0..mixes.size {
     every at in 0..later { mixes[at].cost <= mixes[later].cost }
   }
 
-  claim every mix in result {
-    mixes.has(mix.option)
-      and is_as_listed(mix.outcome.availability, plan, mix.option)
-      and mix.outcome.meets_target == not is_less(mix.outcome.availability, plan.target)
+  claim every found in result {
+    mixes.has(found.option)
+      and is_as_listed(found.outcome.availability, plan, found.option)
+      and found.outcome.meets_target == not is_less(found.outcome.availability, plan.target)
   }
 
   claim every rival in mixes {
@@ -112,13 +111,13 @@ fn find_leaders(plan: Plan, prices: Prices, mixes: [Option]) -> List<Mix> {
     }
   }
 
-  var leaders = List<Mix>(), solver = MixSolver(plan, prices)
-  for at, option in mixes {
+  var leaders = List<Purchase>(), solver = MixSolver(plan, prices)
+  for at, mix in mixes {
     invariant identical(solver.plan, plan)
-    invariant every mix in leaders {
-      mixes.has(mix.option)
-        and is_as_listed(mix.outcome.availability, plan, mix.option)
-        and mix.outcome.meets_target == not is_less(mix.outcome.availability, plan.target)
+    invariant every found in leaders {
+      mixes.has(found.option)
+        and is_as_listed(found.outcome.availability, plan, found.option)
+        and found.outcome.meets_target == not is_less(found.outcome.availability, plan.target)
     }
 
     invariant if leaders.last() is some(best) {
@@ -132,29 +131,27 @@ fn find_leaders(plan: Plan, prices: Prices, mixes: [Option]) -> List<Mix> {
       }
     }
 
-    if leaders.last() is some(best)
-        and best.outcome.meets_target
-        and best.option.cost < option.cost {
+    if leaders.last() is some(best) and best.outcome.meets_target and best.option.cost < mix.cost {
       break
     }
 
-    outcome = Outcome(solver.availability(option), plan.target)
-    prove if circulation.availability(plan.expanded(option)) returns share {
-      is_equal(outcome.availability, share)
+    found = Purchase { option: mix, outcome: Outcome(solver.availability(mix), plan.target) }
+    prove if circulation.availability(plan.expanded(mix)) returns share {
+      is_equal(found.outcome.availability, share)
     }
 
     if leaders.last() is some(best) {
-      if not best.outcome.availability.is_below(outcome.availability) {
-        proof no_gain_stays(best, Mix { option, outcome }, plan.target)
+      if not best.outcome.availability.is_below(found.outcome.availability) {
+        proof no_gain_stays(best, found, plan.target)
         continue
       }
 
-      proof new_best_stays(best, Mix { option, outcome }, plan.target)
-      if best.option.cost == option.cost { _ = leaders.pop() }
+      proof new_best_stays(best, found, plan.target)
+      if best.option.cost == mix.cost { _ = leaders.pop() }
     }
 
-    proof no_gain_stays(Mix { option, outcome }, Mix { option, outcome }, plan.target)
-    leaders.push(Mix { option, outcome })
+    proof no_gain_stays(found, found, plan.target)
+    leaders.push(found)
   }
 
   leaders

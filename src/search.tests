@@ -8,7 +8,7 @@ import ./pricing { Quote }
 fn rows(text: Str) -> List<Text> {
   plan = plan_file.parse(text)
   mixes_to_show(plan, plan.prices else panic("it has prices"), assess(plan))
-    .map(mix => "{mix.option.cost}: {mix.option.trucks} {mix.option.bays}")
+    .map(row => "{row.option.cost}: {row.option.trucks} {row.option.bays}")
 }
 
 // The shop and the wash are alike, so a bay at either gives 128/179. A spare gives 88/109.
@@ -86,28 +86,28 @@ fn small_price(quote: Quote) -> Price {
 }
 
 // The table of mixes, when each is solved as a listed option would be, and then they're ranked.
-fn plain_rows(plan: Plan, prices: Prices) -> List<Mix> {
-  var ranked =
-    pricing.all_mixes(prices).map(option => Mix { option, outcome: assess(plan.expanded(option)) })
+fn plain_rows(plan: Plan, prices: Prices) -> List<Purchase> {
+  var ranked = pricing.all_mixes(prices)
+    .map(mix => Purchase { option: mix, outcome: assess(plan.expanded(mix)) })
   ranked.sort_with(
     (a, b) => a.option.cost < b.option.cost
       or (a.option.cost == b.option.cost and a.has_more_than(b))
   )
-  most = ranked.find_where(mix => not ranked.any(other => other.has_more_than(mix))) else return []
-  best = ranked.find_where(mix => mix.outcome.meets_target) else most
+  most = ranked.find_where(row => not ranked.any(other => other.has_more_than(row))) else return []
+  best = ranked.find_where(row => row.outcome.meets_target) else most
 
-  var shown = List<Mix>(), above = assess(plan).availability.complement()
-  for mix in ranked[..best] {
-    short = mix.outcome.availability.complement()
+  var shown = List<Purchase>(), above = assess(plan).availability.complement()
+  for row in ranked[..best] {
+    short = row.outcome.availability.complement()
     if above.mul(Ratio(9)).is_below(short.mul(Ratio(10))) { continue }
-    shown.push(mix)
+    shown.push(row)
     above = short
   }
 
   shown + [ranked[best]]
 }
 
-fn Mix.has_more_than(self, other: Mix) -> Bool {
+fn Purchase.has_more_than(self, other: Purchase) -> Bool {
   other.outcome.availability.is_below(@outcome.availability)
 }
 
@@ -139,9 +139,9 @@ test "the rows are those of solving each mix on its own" (
 
   found = mixes_to_show(plan, prices, assess(plan))
   expected = plain_rows(plan, prices)
-  expect found.map(mix => mix.option) == expected.map(mix => mix.option)
-  for at, mix in found {
-    expect mix.outcome.availability.equals(expected[at].outcome.availability)
-    expect mix.outcome.meets_target == expected[at].outcome.meets_target
+  expect found.map(row => row.option) == expected.map(row => row.option)
+  for at, row in found {
+    expect row.outcome.availability.equals(expected[at].outcome.availability)
+    expect row.outcome.meets_target == expected[at].outcome.meets_target
   }
 }

@@ -1,7 +1,7 @@
 // Why the best mix so far stays the best of all the mixes that have been seen.
 part of search
 
-proof fn no_gain_stays(best: Mix, rival: Mix, target: Ratio) {
+proof fn no_gain_stays(best: Purchase, rival: Purchase, target: Ratio) {
   require best.outcome.meets_target == not is_less(best.outcome.availability, target)
   require best.option.cost <= rival.option.cost,
     not is_less(best.outcome.availability, rival.outcome.availability)
@@ -12,7 +12,7 @@ proof fn no_gain_stays(best: Mix, rival: Mix, target: Ratio) {
   }
 }
 
-proof fn new_best_stays(before: Mix, after: Mix, target: Ratio) {
+proof fn new_best_stays(before: Purchase, after: Purchase, target: Ratio) {
   require before.outcome.meets_target == not is_less(before.outcome.availability, target)
   require after.outcome.meets_target == not is_less(after.outcome.availability, target)
   require is_less(before.outcome.availability, after.outcome.availability),
