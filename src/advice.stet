@@ -1,12 +1,12 @@
 // Which listed option or mix to buy.
+part proofs/advice
+
 import ./circulation
-import ./mix_solver { is_as_listed }
-import ./outcome { Outcome, assess }
+import ./outcome { Outcome, assess, meets }
 import ./plan { Option, Plan }
 import ./pricing { is_mix }
-import ./purchase { Purchase, beats }
-import ./ratio { Ratio, is_less }
-import ./search
+import ./purchase { Purchase, beats, is_solved_option, listed_availability, would_meet, would_miss }
+import ./search { is_solved_mix }
 
 // `over_budget` holds an option or a mix that meets the target, when none within the budget does.
 pub type Verdict = already_met | buy(Purchase) | over_budget(Option) | out_of_reach
@@ -20,109 +20,53 @@ pub data Advice {
   verdict: Verdict,
 }
 
-// Whether the purchase at `chosen` meets the target, and wins over each other one that does: by
-// being cheaper, or else by more availability, or else by coming first.
-pub spec fn wins(shown: [Purchase], chosen: Int) -> Bool {
-  winner = shown.get(chosen) else return false
-  winner.outcome.meets_target and every at, rival in shown {
-    if rival.outcome.meets_target {
-      beats(winner.option.cost, winner.outcome.availability, rival)
-        or (chosen <= at and not beats(rival.option.cost, rival.outcome.availability, winner))
-    }
-  }
-}
-
-pub spec fn is_offered(option: Option, plan: Plan) -> Bool {
-  plan.options.has(option) or (plan.prices is some(prices) and is_mix(option, prices))
-}
-
+// The claims name the rules in NOTES.md that they keep. Their own terms are at the end of this
+// file.
 pub fn advise(plan: Plan) -> Advice {
+  // Exact values (rule 3): the fleet and each option are judged by their own availability.
   claim result.current.availability == circulation.availability(plan)
-  claim result.listed.map(shown => shown.option)
-    == plan.options.filter(option => plan.can_afford(option.cost))
-  claim every shown in result.listed {
-    shown.outcome.availability == circulation.availability(plan.expanded(shown.option))
+  claim result.current.is_judged_by(plan.target)
+  claim every row in result.listed { is_solved_option(row, plan) }
+
+  // True mixes (rule 5).
+  claim every row in result.priced {
+    plan.prices is some(prices) and is_solved_mix(row, plan, prices)
   }
 
-  // Nothing that's shown costs more than the budget.
-  claim if plan.budget is some(budget) {
-    every shown in result.listed + result.priced { shown.option.cost <= budget }
-  }
-
-  // Each outcome is judged by its exact availability, and one that equals the target meets it.
-  claim result.current.meets_target == not is_less(result.current.availability, plan.target)
-  claim every shown in result.listed + result.priced {
-    shown.outcome.meets_target == not is_less(shown.outcome.availability, plan.target)
-  }
-
-  // Nothing is bought exactly when the fleet already meets the target.
+  // The recommendation (rule 6): nothing if nothing is needed, or else the best buy, if there is
+  // one.
   claim (result.verdict is :already_met) == result.current.meets_target
-
-  // What's recommended is shown, and wins over all else that is. The listed options come first.
-  claim if result.verdict is :buy(chosen) {
-    any at, shown in result.listed + result.priced {
-      shown == chosen and wins(result.listed + result.priced, at)
-    }
+  claim if result.verdict is :buy(chosen) { is_winner(chosen, result.listed + result.priced) }
+  claim if result.verdict is :buy(chosen) { nothing_undercuts(chosen, plan) }
+  claim if result.verdict is :out_of_reach {
+    all_miss_within_budget(plan) and all_miss_over_budget(plan)
   }
 
-  // The planner is never turned away while some option that's shown would do.
-  claim if result.verdict is :over_budget(_) | :out_of_reach {
-    every shown in result.listed { not shown.outcome.meets_target }
+  // The budget (rule 7): it leaves out just what costs more, and is only blamed if more money would
+  // help.
+  claim result.listed.map(row => row.option)
+    == plan.options.filter(option => plan.can_afford(option.cost))
+  claim every row in result.listed + result.priced {
+    if plan.budget is some(budget) { row.option.cost <= budget }
   }
 
-  // Nor is the planner told that nothing meets the target while an option does, at any cost.
-  claim every option in plan.options {
-    if result.verdict is :out_of_reach
-        and circulation.availability(plan.expanded(option)) returns share {
-      is_less(share, plan.target)
-    }
-  }
-
-  // The budget is only blamed if something that costs more does meet the target.
   claim if result.verdict is :over_budget(dearer) {
-    is_offered(dearer, plan)
-      and not plan.can_afford(dearer.cost)
-      and if circulation.availability(plan.expanded(dearer)) returns share {
-        not is_less(share, plan.target)
-      }
-  }
-
-  // A mix that's shown is within the limits, costs what the prices add up to, and is judged as a
-  // listed option would be.
-  claim every shown in result.priced {
-    plan.prices is some(prices)
-      and is_mix(shown.option, prices)
-      and is_as_listed(shown.outcome.availability, plan, shown.option)
-  }
-
-  // No mix within the limits is a better buy than what's recommended, and the planner is never
-  // turned away while one would do.
-  claim every rival: Option {
-    if plan.prices is some(prices)
-        and is_mix(rival, prices)
-        and circulation.availability(plan.expanded(rival)) returns availability {
-      match result.verdict {
-        :already_met => true
-        :buy(chosen) =>
-          is_less(availability, plan.target) or not beats(rival.cost, availability, chosen)
-        :over_budget(_) => is_less(availability, plan.target) or not plan.can_afford(rival.cost)
-        :out_of_reach => is_less(availability, plan.target)
-      }
-    }
+    all_miss_within_budget(plan) and meets_over_budget(dearer, plan)
   }
 
   current = assess(plan)
-  listed = plan.options
-    .filter(option => plan.can_afford(option.cost))
-    .map(option => Purchase.solve(plan, option))
+  affordable = plan.options.filter(option => plan.can_afford(option.cost))
+  listed = affordable.map(option => Purchase.solve(plan, option))
   if current.meets_target {
     return Advice { current, listed, priced: [], verdict: :already_met }
   }
 
   priced = plan.prices.map(prices => search.mixes_to_show(plan, prices, current)) else []
+  proof rows_match_all(listed, priced, plan)
   verdict: Verdict = if choose(listed + priced) is some(chosen) {
+    proof winner_is_not_undercut(chosen, listed + priced, plan)
     :buy(chosen)
-  } else if met_over_budget(plan) is some(dearer) {
+  } else if find_over_budget(plan) is some(dearer) {
     :over_budget(dearer)
   } else {
     :out_of_reach
@@ -131,54 +75,16 @@ pub fn advise(plan: Plan) -> Advice {
   Advice { current, listed, priced, verdict }
 }
 
-// An option or a mix that meets the target, and that the budget can't pay for.
-fn met_over_budget(plan: Plan) -> Option? {
-  claim if result is some(dearer) {
-    is_offered(dearer, plan)
-      and not plan.can_afford(dearer.cost)
-      and if circulation.availability(plan.expanded(dearer)) returns share {
-        not is_less(share, plan.target)
-      }
-  }
-
-  claim every option: Option {
-    if result is none
-        and is_offered(option, plan)
-        and not plan.can_afford(option.cost)
-        and circulation.availability(plan.expanded(option)) returns share {
-      is_less(share, plan.target)
-    }
-  }
-
-  if plan.budget is none { return none }
-  for at, option in plan.options {
-    invariant every earlier in plan.options[..at] {
-      if not plan.can_afford(earlier.cost)
-          and circulation.availability(plan.expanded(earlier)) returns share {
-        is_less(share, plan.target)
-      }
-    }
-
-    if not plan.can_afford(option.cost) and assess(plan.expanded(option)).meets_target {
-      return option
-    }
-  }
-
-  search.met_over_budget(plan, try plan.prices)
-}
-
 // The cheapest purchase that meets the target. Among equal costs it's the one with the most
 // availability, and then the first.
 fn choose(shown: [Purchase]) -> Purchase? {
   claim (result is not none) == shown.any(each => each.outcome.meets_target)
-  claim if result is some(chosen) {
-    any at, each in shown { each == chosen and wins(shown, at) }
-  }
+  claim if result is some(chosen) { is_winner(chosen, shown) }
 
   var best: Size? = none
   for at, candidate in shown {
     invariant match best {
-      some(chosen) => wins(shown[..at], chosen)
+      some(chosen) => wins_at(shown[..at], chosen)
       none => every earlier in shown[..at] { not earlier.outcome.meets_target }
     }
 
@@ -188,4 +94,74 @@ fn choose(shown: [Purchase]) -> Purchase? {
   }
 
   shown[try best]
+}
+
+// An option or a mix that meets the target, and that the budget can't pay for.
+fn find_over_budget(plan: Plan) -> Option? {
+  claim if result is some(dearer) {
+    meets_over_budget(dearer, plan)
+  } else {
+    all_miss_over_budget(plan)
+  }
+
+  if plan.budget is none { return none }
+  for at, option in plan.options {
+    invariant every earlier in plan.options[..at] {
+      plan.can_afford(earlier.cost) or would_miss(plan, earlier)
+    }
+
+    if not plan.can_afford(option.cost) and Purchase.solve(plan, option).outcome.meets_target {
+      return option
+    }
+  }
+
+  best = try search.best_over_budget(plan, try plan.prices)
+  if best.outcome.meets_target { best.option } else { none }
+}
+
+// Whether it's a listed option, or any mix that the limits allow, whatever it costs.
+spec fn is_offered(option: Option, plan: Plan) -> Bool {
+  plan.options.has(option) or (plan.prices is some(prices) and is_mix(option, prices))
+}
+
+// Whether the purchase at `position` meets the target, and wins over each other one that does: by
+// being cheaper, or else by more availability, or else by coming first.
+spec fn wins_at(shown: [Purchase], position: Int) -> Bool {
+  winner = shown.get(position) else return false
+  winner.outcome.meets_target and every at, rival in shown {
+    if rival.outcome.meets_target {
+      beats(winner.option.cost, winner.outcome.availability, rival)
+        or (position <= at and not beats(rival.option.cost, rival.outcome.availability, winner))
+    }
+  }
+}
+
+// Whether what was chosen has a row, and that row wins.
+spec fn is_winner(chosen: Purchase, shown: [Purchase]) -> Bool {
+  any at, row in shown { row == chosen and wins_at(shown, at) }
+}
+
+// Whether nothing that's offered, shown or not, meets the target and beats what was chosen.
+spec fn nothing_undercuts(chosen: Purchase, plan: Plan) -> Bool {
+  every rival: Option {
+    if is_offered(rival, plan) and listed_availability(plan, rival) is some(share) {
+      not (meets(share, plan.target) and beats(rival.cost, share, chosen))
+    }
+  }
+}
+
+spec fn all_miss_within_budget(plan: Plan) -> Bool {
+  every option: Option {
+    if is_offered(option, plan) and plan.can_afford(option.cost) { would_miss(plan, option) }
+  }
+}
+
+spec fn all_miss_over_budget(plan: Plan) -> Bool {
+  every option: Option {
+    if is_offered(option, plan) and not plan.can_afford(option.cost) { would_miss(plan, option) }
+  }
+}
+
+spec fn meets_over_budget(option: Option, plan: Plan) -> Bool {
+  is_offered(option, plan) and not plan.can_afford(option.cost) and would_meet(plan, option)
 }

@@ -1,12 +1,11 @@
 // Finds the best mix, and the cheaper ones that are worth showing on the way to it.
 part proofs/search
 
-import ./circulation
 import ./mix_solver { MixSolver, is_as_listed }
-import ./outcome { Outcome }
+import ./outcome { Outcome, meets }
 import ./plan { Money, Option, Plan, Prices }
 import ./pricing { is_mix }
-import ./purchase { Purchase }
+import ./purchase { Purchase, listed_availability }
 import ./ratio { Ratio, is_equal, is_less }
 
 // Whether a mix of this cost and availability leaves `best` as the best. A cheaper one has to miss
@@ -15,29 +14,38 @@ import ./ratio { Ratio, is_equal, is_less }
 pub spec fn stays_best(best: Purchase, cost: Money, availability: Ratio, target: Ratio) -> Bool {
   opaque
   if cost < best.option.cost {
-    is_less(availability, target) and is_less(availability, best.outcome.availability)
+    not meets(availability, target) and is_less(availability, best.outcome.availability)
   } else if best.outcome.meets_target {
     cost > best.option.cost or not is_less(best.outcome.availability, availability)
   } else {
-    is_less(availability, target) and not is_less(best.outcome.availability, availability)
+    not meets(availability, target) and not is_less(best.outcome.availability, availability)
   }
+}
+
+// Whether the rival, solved as a listed option, leaves `best` as the best. There has to be one.
+pub spec fn holds_against(best: Purchase?, rival: Option, plan: Plan) -> Bool {
+  if listed_availability(plan, rival) is some(share) {
+    best is some(leader) and stays_best(leader, rival.cost, share, plan.target)
+  }
+}
+
+// Whether it's a mix that the prices allow, and is judged as a listed option would be.
+pub spec fn is_solved_mix(solved: Purchase, plan: Plan, prices: Prices) -> Bool {
+  is_mix(solved.option, prices)
+    and is_as_listed(solved.outcome.availability, plan, solved.option)
+    and solved.outcome.is_judged_by(plan.target)
 }
 
 // The rows of the table of mixes. The last is the best mix that the budget pays for.
 pub fn mixes_to_show(plan: Plan, prices: Prices, current: Outcome) -> List<Purchase> {
   require prices.bays.size == plan.stations.size
-  claim every found in result {
-    is_mix(found.option, prices)
-      and plan.can_afford(found.option.cost)
-      and is_as_listed(found.outcome.availability, plan, found.option)
-      and found.outcome.meets_target == not is_less(found.outcome.availability, plan.target)
+  claim every row in result {
+    is_solved_mix(row, plan, prices) and plan.can_afford(row.option.cost)
   }
 
   claim every rival: Option {
-    if is_mix(rival, prices)
-        and plan.can_afford(rival.cost)
-        and circulation.availability(plan.expanded(rival)) returns share {
-      result.last() is some(best) and stays_best(best, rival.cost, share, plan.target)
+    if is_mix(rival, prices) and plan.can_afford(rival.cost) {
+      holds_against(result.last(), rival, plan)
     }
   }
 
@@ -57,30 +65,21 @@ pub fn mixes_to_show(plan: Plan, prices: Prices, current: Outcome) -> List<Purch
   shown
 }
 
-// The best mix that the budget can't pay for, if it meets the target.
-pub fn met_over_budget(plan: Plan, prices: Prices) -> Option? {
+// The best of the mixes that the budget can't pay for.
+pub fn best_over_budget(plan: Plan, prices: Prices) -> Purchase? {
   require prices.bays.size == plan.stations.size
-  claim if result is some(mix) {
-    is_mix(mix, prices)
-      and not plan.can_afford(mix.cost)
-      and if circulation.availability(plan.expanded(mix)) returns share {
-        not is_less(share, plan.target)
-      }
+  claim if result is some(best) {
+    is_solved_mix(best, plan, prices) and not plan.can_afford(best.option.cost)
   }
 
-  claim every mix: Option {
-    if result is none
-        and is_mix(mix, prices)
-        and not plan.can_afford(mix.cost)
-        and circulation.availability(plan.expanded(mix)) returns share {
-      is_less(share, plan.target)
+  claim every rival: Option {
+    if is_mix(rival, prices) and not plan.can_afford(rival.cost) {
+      holds_against(result, rival, plan)
     }
   }
 
   dearer = pricing.all_mixes(prices).filter(mix => not plan.can_afford(mix.cost))
-  leaders = find_leaders(plan, prices, dearer)
-  best = try leaders.last()
-  if best.outcome.meets_target { best.option } else { none }
+  find_leaders(plan, prices, dearer).last()
 }
 
 // Whether the chance of falling short drops to nine tenths, or less.
@@ -94,30 +93,22 @@ fn is_real_gain(before: Outcome, after: Outcome) -> Bool {
 // Solving the mixes is what takes the time, so the search ends at the first that costs more than
 // one that meets the target.
 fn find_leaders(plan: Plan, prices: Prices, mixes: [Option]) -> List<Purchase> {
-  proved require every mix in mixes { mix.bays.size == plan.stations.size }
+  proved require every mix in mixes { is_mix(mix, prices) }
   proved require every later in 0..mixes.size {
     every at in 0..later { mixes[at].cost <= mixes[later].cost }
   }
 
-  claim every found in result {
-    mixes.has(found.option)
-      and is_as_listed(found.outcome.availability, plan, found.option)
-      and found.outcome.meets_target == not is_less(found.outcome.availability, plan.target)
+  claim every leader in result {
+    mixes.has(leader.option) and is_solved_mix(leader, plan, prices)
   }
 
-  claim every rival in mixes {
-    if circulation.availability(plan.expanded(rival)) returns share {
-      result.last() is some(best) and stays_best(best, rival.cost, share, plan.target)
-    }
-  }
+  claim every rival in mixes { holds_against(result.last(), rival, plan) }
 
   var leaders = List<Purchase>(), solver = MixSolver(plan, prices)
   for at, mix in mixes {
     invariant identical(solver.plan, plan)
-    invariant every found in leaders {
-      mixes.has(found.option)
-        and is_as_listed(found.outcome.availability, plan, found.option)
-        and found.outcome.meets_target == not is_less(found.outcome.availability, plan.target)
+    invariant every leader in leaders {
+      mixes.has(leader.option) and is_solved_mix(leader, plan, prices)
     }
 
     invariant if leaders.last() is some(best) {
@@ -125,18 +116,14 @@ fn find_leaders(plan: Plan, prices: Prices, mixes: [Option]) -> List<Purchase> {
     }
 
     invariant at == 0 or leaders.size > 0
-    invariant every earlier in 0..at {
-      if circulation.availability(plan.expanded(mixes[earlier])) returns share {
-        leaders.last() is some(best) and stays_best(best, mixes[earlier].cost, share, plan.target)
-      }
-    }
+    invariant every earlier in 0..at { holds_against(leaders.last(), mixes[earlier], plan) }
 
     if leaders.last() is some(best) and best.outcome.meets_target and best.option.cost < mix.cost {
       break
     }
 
     found = Purchase { option: mix, outcome: Outcome(solver.availability(mix), plan.target) }
-    prove if circulation.availability(plan.expanded(mix)) returns share {
+    prove if listed_availability(plan, mix) is some(share) {
       is_equal(found.outcome.availability, share)
     }
 

@@ -3,6 +3,7 @@ import ./outcome { assess }
 import ./plan { Price, not_for_sale }
 import ./plan_file
 import ./pricing { Quote }
+import ./circulation
 
 // Each row's cost, spare trucks and extra bays.
 fn rows(text: Str) -> List<Text> {

@@ -2,7 +2,7 @@
 part of search
 
 proof fn no_gain_stays(best: Purchase, rival: Purchase, target: Ratio) {
-  require best.outcome.meets_target == not is_less(best.outcome.availability, target)
+  require best.outcome.is_judged_by(target)
   require best.option.cost <= rival.option.cost,
     not is_less(best.outcome.availability, rival.outcome.availability)
   claim every share: Ratio {
@@ -13,8 +13,8 @@ proof fn no_gain_stays(best: Purchase, rival: Purchase, target: Ratio) {
 }
 
 proof fn new_best_stays(before: Purchase, after: Purchase, target: Ratio) {
-  require before.outcome.meets_target == not is_less(before.outcome.availability, target)
-  require after.outcome.meets_target == not is_less(after.outcome.availability, target)
+  require before.outcome.is_judged_by(target)
+  require after.outcome.is_judged_by(target)
   require is_less(before.outcome.availability, after.outcome.availability),
     before.option.cost <= after.option.cost
   require not before.outcome.meets_target or before.option.cost == after.option.cost
