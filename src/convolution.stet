@@ -172,16 +172,16 @@ pub fn busy_bays(stations: [Station], fleet: Count) -> List<Ratio> {
 
 fn Station.work(self) -> Nat { nat(@bays).mul(@load) }
 
-// The series of the tally over all the stations, for fleets of up to `fleet` trucks.
+// The series of the tally over all the stations, for each fleet up to the largest.
 //
 // The road comes first, because it has by far the most bays and the first station needs no
 // convolution.
-pub fn weigh(stations: [Station], fleet: Count, tally: Tally) -> List<Nat> {
+pub fn weigh(stations: [Station], largest_fleet: Count, tally: Tally) -> List<Nat> {
   require stations.size > 0, tally is not :busy_at(_)
-  claim result.size == fleet + 1
+  claim result.size == largest_fleet + 1
   claim is_series(result, stations, stations.size - 1, tally)
 
-  var series = road_series(stations[0], fleet, tally)
+  var series = road_series(stations[0], largest_fleet, tally)
   for position in 1..stations.size {
     // The series covers the stations that have been added so far.
     invariant is_series(series, stations, position - 1, tally)
@@ -228,16 +228,16 @@ pub fn weigh_last(earlier: [Nat], stations: [Station], first: Size, tally: Tally
   convolve(earlier, stations[last], first)
 }
 
-fn road_series(road: Station, fleet: Count, tally: Tally) -> List<Nat> {
+fn road_series(road: Station, largest_fleet: Count, tally: Tally) -> List<Nat> {
   require tally is not :busy_at(_)
-  claim result.size == fleet + 1
+  claim result.size == largest_fleet + 1
   claim every n in 0..result.size {
     result[n].value() == factor(tally, 0, road, n) * weight(road, n)
   }
 
   work = road.work()
   var series = List<Nat>(), current = multiply_range(1, road.bays)
-  for trucks in 0..fleet + 1 {
+  for trucks in 0..largest_fleet + 1 {
     invariant series.size == trucks and current.value() == weight(road, trucks)
 
     series.push(match tally {

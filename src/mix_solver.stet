@@ -3,20 +3,20 @@
 // Mixes that differ only in trucks are items of one series. Those that differ in bays share the
 // series of the stations that come before the first difference, so the priced stations go last.
 import ./circulation
-import ./convolution { Count, Station, is_availability }
+import ./convolution { Count, Station, Tally, is_availability }
 import ./plan { Option, Plan, Prices, is_expansion }
 import ./ratio { Ratio, is_equal }
 import ./series_cache { SeriesCache }
 
 // `order` has the positions of the plan's stations, as they're convolved. `solved` has the
-// availability of a network with a fleet.
+// availability of a network with a fleet. `least_reach` belongs to `look_ahead`.
 pub type MixSolver {
   pub readonly plan: Plan,
   order: List<Int>,
   most_spares: Size,
   cache: SeriesCache,
   solved: Map<(List<Station>, Count), Ratio> = Map(),
-  has_seen_spares: Bool = false,
+  least_reach: Size = 0,
 }
   claim is_order(@order, @plan.stations.size)
   claim every key, share in @solved { is_availability(share, key.0, key.1, @plan.promise) }
@@ -61,19 +61,19 @@ pub fn MixSolver.availability(edit self, mix: Option) -> Ratio {
   require mix.bays.size == @plan.stations.size
   claim is_as_listed(result, @plan, mix)
 
-  if mix.trucks > 0 { @has_seen_spares = true }
-  largest = @plan.expanded(Option { ..mix, trucks: @look_ahead(mix.trucks) })
-  network = circulation.network(largest)
+  reach = @look_ahead(mix.trucks)
+  plan_ahead = @plan.expanded(Option { ..mix, trucks: reach })
+  network = circulation.network(plan_ahead)
   stations = @order.map(at => network[at])
   fleet = @plan.fleet + mix.trucks
-  share = @solve(stations, fleet, largest.fleet)
+  share = @solve(stations, fleet, plan_ahead.fleet)
 
   // The share is carried back to the plan's order, and then to the mix's own network.
   proof order_permutes(@order, network, stations)
   proof convolution.reordering_keeps_availability(share, stations, network, fleet, @plan.promise)
-  proof circulation.agrees_with_own_network(share, network, largest, fleet)
+  proof circulation.agrees_with_own_network(share, network, plan_ahead, fleet)
   prove every own: Plan {
-    if is_expansion(own, @plan, mix) { own.stations == largest.stations }
+    if is_expansion(own, @plan, mix) { own.stations == plan_ahead.stations }
   }
 
   share
@@ -89,65 +89,79 @@ proof fn order_permutes(order: [Int], network: [Station], stations: [Station]) {
   prove network[1..] == range_list(1, network.size).map(at => network.get(at) else network[0])
 }
 
-// The most spares that are solved along with so many. The search may end before it gets to those,
-// so the fleet only grows by an eighth at a time, and not at all until a mix has had spares.
-fn MixSolver.look_ahead(self, spares: Size) -> Size {
+// The most spares to solve for along with a mix that has so many. The search may end before it gets
+// to those, so this goes up in steps of an eighth of the fleet.
+fn MixSolver.look_ahead(edit self, spares: Size) -> Size {
   require spares <= @most_spares
 
-  if not @has_seen_spares { return spares }
+  // A search that ends among bays alone never needs a larger fleet. But once it has tried a spare,
+  // it's likely to try some with each new choice of bays, so even a mix with none takes one step.
+  if spares > 0 { @least_reach = 1 }
+
   var reach = 0
-  while reach < max(spares, 1) { reach += (@plan.fleet + reach) / 8 + 1 }
+  while reach < max(spares, @least_reach) { reach += (@plan.fleet + reach) / 8 + 1 }
 
   min(reach, @most_spares)
 }
 
-// The network's availability with `fleet` trucks. If that isn't known yet, the larger fleets up to
-// `largest` are solved with it.
-fn MixSolver.solve(edit self, stations: List<Station>, fleet: Count, largest: Count) -> Ratio {
-  require stations.size > 0, fleet <= largest
-  claim is_availability(result, stations, fleet, @plan.promise)
+// The network's availability with the smallest fleet. If that isn't known yet, every fleet up to
+// the largest is solved with it, for the mixes to come.
+fn MixSolver.solve(
+  edit self,
+  stations: List<Station>,
+  smallest_fleet: Count,
+  largest_fleet: Count,
+) -> Ratio {
+  require stations.size > 0, smallest_fleet <= largest_fleet
+  claim is_availability(result, stations, smallest_fleet, @plan.promise)
 
-  if @solved.get((stations, fleet)) is some(known) { return known }
+  if @solved.get((stations, smallest_fleet)) is some(known) { return known }
 
-  shares = availabilities(edit @cache, stations, fleet, largest, @plan.promise)
-  for extra, share in shares { @solved[(copy stations, fleet + extra)] = share }
+  shares = availabilities(edit @cache, stations, smallest_fleet, largest_fleet, @plan.promise)
+  for extra, share in shares { @solved[(copy stations, smallest_fleet + extra)] = share }
 
   shares[0]
 }
 
-// The availability with each fleet from `first` to `last`.
+// The availability with each fleet from the smallest to the largest.
 fn availabilities(
   edit cache: SeriesCache,
   stations: [Station],
-  first: Count,
-  last: Count,
+  smallest_fleet: Count,
+  largest_fleet: Count,
   promise: Size,
 ) -> List<Ratio> {
-  require stations.size > 0, first <= last
-  claim result.size == last + 1 - first
-  claim every at, share in result { is_availability(share, stations, first + at, promise) }
+  require stations.size > 0, smallest_fleet <= largest_fleet
+  claim result.size == largest_fleet + 1 - smallest_fleet
+  claim every at, share in result {
+    is_availability(share, stations, smallest_fleet + at, promise)
+  }
 
-  // Either tally will do, so this takes the one whose zeros save more of the work.
-  counts_kept = 4 * promise > 3 * first
-  tallied = cache.weigh(
-    stations,
-    first,
-    last,
-    if counts_kept { :at_least(promise) } else { :short_of(promise) },
-  )
-  all = cache.weigh(stations, first, last, :all)
+  tally = quicker_tally(promise, smallest_fleet)
+  tallied = cache.weigh(stations, smallest_fleet, largest_fleet, tally)
+  all = cache.weigh(stations, smallest_fleet, largest_fleet, :all)
   var shares = List<Ratio>()
   for at in 0..all.size {
     invariant every done, share in shares {
-      is_availability(share, stations, first + done, promise)
+      is_availability(share, stations, smallest_fleet + done, promise)
     }
 
     counted = Ratio { numerator: tallied[at], denominator: all[at] }
-    share = if counts_kept { counted } else { counted.complement() }
-    proof convolution.tallies_add_up(stations, stations.size - 1, first + at, promise)
-    prove is_availability(share, stations, first + at, promise)
+    share = if tally is :at_least(_) { counted } else { counted.complement() }
+    proof convolution.tallies_add_up(stations, stations.size - 1, smallest_fleet + at, promise)
+    prove is_availability(share, stations, smallest_fleet + at, promise)
     shares.push(share)
   }
 
   shares
+}
+
+// Either tally gives the availability, and zeros cost next to nothing to convolve. The road's
+// series is zero below the promise for `:at_least`, and from the promise on for `:short_of`.
+//
+// Three quarters of the fleet is a cautious line, and not where the two break even. That depends on
+// the stations, and is usually lower. Above the line `:at_least` is clearly quicker, often by half,
+// and below it this keeps to the tally that a listed option uses. Moving it changes no answer.
+fn quicker_tally(promise: Size, fleet: Count) -> Tally {
+  if 4 * promise > 3 * fleet { :at_least(promise) } else { :short_of(promise) }
 }

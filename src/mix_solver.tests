@@ -38,11 +38,22 @@ test "the priced stations go last, and the one with the fewest bays last of all"
 }
 
 test "a generous limit on trucks is only worked through as far as the mixes get" {
-  var solver = ring_solver([(1, 0), (1, 0)]), largest = List<Int?>()
+  var solver = ring_solver([(1, 0), (1, 0)]), largest_fleets = List<Int?>()
   for trucks in [0, 1, 11, 12, 24] {
     _ = solver.availability(Option { cost: 0, trucks, bays: [0, 0] })
-    largest.push(solver.solved.keys().map(((_, fleet)) => Int(fleet)).max())
+    largest_fleets.push(solver.solved.keys().map(((_, fleet)) => Int(fleet)).max())
   }
 
-  expect largest == [80, 91, 91, 103, 110]
+  expect largest_fleets == [80, 91, 91, 103, 110]
+}
+
+test "once a mix has had spares, a new choice of bays is solved with some too" {
+  var solver = ring_solver([(1, 0), (1, 2)]), solved = List<Int>()
+  for (trucks, bays) in [(0, 1), (1, 0), (0, 2)] {
+    before = solver.solved.size
+    _ = solver.availability(Option { cost: 0, trucks, bays: [0, bays] })
+    solved.push(solver.solved.size - before)
+  }
+
+  expect solved == [1, 11, 12]
 }

@@ -33,19 +33,24 @@ pub spec fn is_less(a: Ratio, b: Ratio) -> Bool {
 
 pub spec fn is_equal(a: Ratio, b: Ratio) -> Bool { not is_less(a, b) and not is_less(b, a) }
 
+const leading_bits = 512
+
+// Trying the leading bits takes up to four short products, which are wasted on a near tie, where
+// the exact comparison takes two long ones. A product's work grows with the square of its length,
+// so at four times the length the waste is at most an eighth. Neither number changes any answer.
+const long_bits = 4 * leading_bits
+
 pub fn Ratio.is_below(self, other: Ratio) -> Bool {
   claim result == is_less(self, other)
 
   // Multiplying two long numbers is slow, and their leading bits nearly always settle it.
-  if min(@denominator.bit_length(), other.denominator.bit_length()) > 4 * leading_bits {
+  if min(@denominator.bit_length(), other.denominator.bit_length()) > long_bits {
     if @is_plainly_below(other) { return true }
     if other.is_plainly_below(self) { return false }
   }
 
   @numerator.mul(other.denominator).compare(other.numerator.mul(@denominator)) < 0
 }
-
-const leading_bits = 512
 
 // Whether it's below the other, whatever follows the leading bits of each.
 fn Ratio.is_plainly_below(self, other: Ratio) -> Bool {
