@@ -8,7 +8,7 @@ data Request {
   count: Few,
   unit: Few,
   is_larger: Bool,
-  first: u8,
+  smallest: u8,
   promise: Few,
 }
 
@@ -25,13 +25,13 @@ test "whatever was asked before, the answer is that of weighing afresh" (
     stations =
       drawn[..request.count].map(((bays, load)) => Station { bays, load: nat(load * request.unit) })
     tallies: List<Tally> = [:all, :short_of(request.promise), :at_least(request.promise)]
-    largest = if request.is_larger { fleet + 1 } else { fleet }
-    first = Int(request.first) % (largest + 1)
+    largest_fleet = if request.is_larger { fleet + 1 } else { fleet }
+    smallest_fleet = Int(request.smallest) % (largest_fleet + 1)
 
     // A series is noted, then kept, and then used.
     for tally in tallies + tallies + tallies {
-      expect cache.weigh(stations, first, largest, tally)
-        == convolution.weigh(stations, largest, tally)[first..]
+      expect cache.weigh(stations, smallest_fleet, largest_fleet, tally)
+        == convolution.weigh(stations, largest_fleet, tally)[smallest_fleet..]
     }
   }
 }
