@@ -5,6 +5,7 @@
 // time, as a series whose item n covers all the ways to distribute n trucks.
 //
 // Station 0 is the road.
+part proofs/weighed
 part proofs/convolution
 part proofs/conservation
 part proofs/busy
@@ -50,16 +51,6 @@ pub spec fn weight(station: Station, trucks: Int) -> Int {
   if trucks <= 0 { return product(1, station.bays) }
   if trucks > station.bays { return weight(station, trucks - 1) * station.load.value() }
   big.power(demand(station), trucks) * product(trucks + 1, station.bays)
-}
-
-// What makes `weight` right: one more truck multiplies it by the station's demand, over the number
-// of bays that are then busy.
-pub proof fn weights_balance(station: Station, trucks: Int) {
-  require trucks >= 0
-  claim weight(station, trucks + 1) * min(trucks + 1, station.bays)
-    == weight(station, trucks) * demand(station)
-
-  weight_while_served(station, trucks)
 }
 
 pub spec fn factor(tally: Tally, position: Int, station: Station, trucks: Int) -> Int {

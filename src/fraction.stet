@@ -1,4 +1,5 @@
 // Fractions as claims speak of them. They share no code with Ratio, whose arithmetic they check.
+part proofs/fraction
 
 pub spec data Fraction { above: Int, below: Int } where below > 0
 
@@ -22,33 +23,4 @@ pub spec fn Fraction.over(self, other: Fraction) -> Fraction {
   require other.above > 0
 
   Fraction { above: @above * other.below, below: @below * other.above }
-}
-
-pub proof fn same_is_transitive(a: Fraction, b: Fraction, c: Fraction) {
-  claim if a.is_same(b) and b.is_same(c) { a.is_same(c) }
-}
-
-// A running sum stays right if it skips the terms that are zero, and is reduced after the others.
-pub proof fn adds_a_term(before: Fraction, expected: Fraction, term: Fraction, after: Fraction) {
-  require before.is_same(expected)
-  require after.is_same(before.plus(term)) or (term.above == 0 and after == before)
-  claim after.is_same(expected.plus(term))
-}
-
-pub proof fn times_keeps_same(a: Fraction, b: Fraction, factor: Fraction) {
-  require a.is_same(b)
-  claim a.times(factor).is_same(b.times(factor))
-}
-
-// A scaled sum stays scaled when a share of a scaled term is added to it.
-pub proof fn scales_a_term(
-  sum: Fraction,
-  scaled_sum: Fraction,
-  term: Fraction,
-  scaled_term: Fraction,
-  share: Fraction,
-  scale: Fraction,
-) {
-  require scaled_sum.is_same(sum.times(scale)), scaled_term.is_same(term.times(scale))
-  claim scaled_sum.plus(scaled_term.times(share)).is_same(sum.plus(term.times(share)).times(scale))
 }

@@ -2,6 +2,8 @@
 //
 // Mixes that differ only in trucks are items of one series. Those that differ in bays share the
 // series of the stations that come before the first difference, so the priced stations go last.
+part proofs/mix_solver
+
 import ./circulation
 import ./convolution { Count, Station, Tally, is_availability }
 import ./plan { Option, Plan, Prices, is_expansion }
@@ -77,16 +79,6 @@ pub fn MixSolver.availability(edit self, mix: Option) -> Ratio {
   }
 
   share
-}
-
-proof fn order_permutes(order: [Int], network: [Station], stations: [Station]) {
-  require is_order(order, network.size), stations.size == order.size
-  require every at in 0..order.size { network.get(order[at]) == stations[at] }
-  claim is_permutation(stations[1..], network[1..])
-
-  positions = order[1..]
-  prove stations[1..] == positions.map(at => network.get(at) else network[0])
-  prove network[1..] == range_list(1, network.size).map(at => network.get(at) else network[0])
 }
 
 // The most spares to solve for along with a mix that has so many. The search may end before it gets

@@ -1,4 +1,6 @@
 // Writes exact numbers for people.
+part proofs/numbers
+
 import big { Nat }
 import ./ratio { Ratio, nat }
 
@@ -27,10 +29,6 @@ pub fn decimal_text(units: Nat, places: Size) -> Text {
   point = digits.size - places
   proof zeros_add_nothing(places + 1 - plain.char_count(), plain)
   "{digits[..point]}.{digits[point..]}"
-}
-
-proof fn zeros_add_nothing(count: Int, digits: [u8]) {
-  claim value_of_digits(repeated_byte('0', count) + digits, 10) == value_of_digits(digits, 10)
 }
 
 // A share without any rounding: "99.5%", or "2/3" if its digits would never end.

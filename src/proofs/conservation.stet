@@ -34,39 +34,6 @@ proof fn below_gains_a_term(stations: [Station], last: Size, fleet: Int, end: Si
   if end > 0 { below_gains_a_term(stations, last, fleet, end - 1, here) }
 }
 
-spec fn is_later(tally: Tally, last: Int) -> Bool {
-  tally is :trucks_at(counted) | :busy_at(counted) and last < counted
-}
-
-// Counting anything at a station that hasn't been added yet changes nothing.
-proof fn later_station_is_ignored(stations: [Station], last: Size, fleet: Int, tally: Tally) {
-  require last < stations.size, is_later(tally, last)
-  decreases last
-  claim weighed(stations, last, fleet, tally) == weighed(stations, last, fleet, :all)
-
-  if last > 0 {
-    prove every rest in 0..fleet + 1 {
-      weighed(stations, last - 1, rest, tally) == weighed(stations, last - 1, rest, :all)
-    } by {
-      later_station_is_ignored(stations, last - 1, rest, tally)
-    }
-
-    partials_agree(stations, last, fleet, tally, fleet + 1)
-    weighed_is_partial(stations, last, fleet, tally)
-  }
-}
-
-proof fn partials_agree(stations: [Station], last: Size, fleet: Int, tally: Tally, count: Int) {
-  require 0 < last < stations.size, is_later(tally, last), count <= fleet + 1
-  require every rest in 0..fleet + 1 {
-    weighed(stations, last - 1, rest, tally) == weighed(stations, last - 1, rest, :all)
-  }
-
-  claim partial(stations, last, fleet, tally, count) == partial(stations, last, fleet, :all, count)
-
-  if count > 0 { partials_agree(stations, last, fleet, tally, count - 1) }
-}
-
 proof fn partial_is_conserved(stations: [Station], last: Size, fleet: Int, count: Int) {
   require 0 < last < stations.size, 0 <= count <= fleet + 1
   require every rest in 0..fleet + 1 {

@@ -34,13 +34,6 @@ spec fn horner(served: [Nat], count: Int) -> Int {
   }
 }
 
-proof fn weight_while_served(station: Station, trucks: Int) {
-  claim if 0 <= trucks <= station.bays {
-    weight(station, trucks)
-      == big.power(demand(station), trucks) * product(trucks + 1, station.bays)
-  }
-}
-
 proof fn horner_adds_terms(served: [Nat], series: [Nat], station: Station, n: Int, count: Int) {
   require is_served(served, series, station, n), 0 <= count <= served.size <= station.bays + 1
   claim horner(served, count) * product(count, station.bays) == terms(series, station, n, count)
@@ -74,21 +67,6 @@ proof fn trucks_split(series: [Nat], counted: [Nat], station: Station, n: Int, c
     here = count - 1
     trucks_split(series, counted, station, n, here)
   }
-}
-
-// The part of `weighed` in which fewer than `count` trucks are at the last station.
-spec fn partial(stations: [Station], last: Int, fleet: Int, tally: Tally, count: Int) -> Int {
-  station = stations.get(last) else return 0
-  if count <= 0 { return 0 }
-  here = count - 1
-  partial(stations, last, fleet, tally, here)
-    + factor(tally, last, station, here) * weight(station, here)
-      * weighed(stations, last - 1, fleet - here, tally)
-}
-
-proof fn weighed_is_partial(stations: [Station], last: Int, fleet: Int, tally: Tally) {
-  require 0 < last < stations.size
-  claim weighed(stations, last, fleet, tally) == partial(stations, last, fleet, tally, fleet + 1)
 }
 
 spec fn tallied_terms(

@@ -1,21 +1,6 @@
 // Why the stations off the road may be convolved in any order.
 part of convolution
 
-// A series depends only on the stations that it covers.
-proof fn same_start(a: [Station], b: [Station], last: Int, n: Int, tally: Tally) {
-  require 0 <= last < min(a.size, b.size), n >= 0, every at in 0..last + 1 { a[at] == b[at] }
-  decreases last
-  claim weighed(a, last, n, tally) == weighed(b, last, n, tally)
-
-  if last > 0 {
-    prove every rest in 0..n + 1 {
-      weighed(a, last - 1, rest, tally) == weighed(b, last - 1, rest, tally)
-    } by {
-      same_start(a, b, last - 1, rest, tally)
-    }
-  }
-}
-
 // Adding the same station to the same series gives the same series.
 proof fn same_next(a: [Station], b: [Station], last: Int, n: Int, tally: Tally) {
   require 0 < last < min(a.size, b.size), n >= 0, a[last] == b[last]
@@ -24,10 +9,6 @@ proof fn same_next(a: [Station], b: [Station], last: Int, n: Int, tally: Tally) 
   }
 
   claim weighed(a, last, n, tally) == weighed(b, last, n, tally)
-}
-
-spec fn total(stations: [Station], n: Int, tally: Tally) -> Int {
-  weighed(stations, stations.size - 1, n, tally)
 }
 
 // The tally with one more station, as far as it has fewer than `count` trucks.
