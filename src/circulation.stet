@@ -1,5 +1,6 @@
 // How a plan's fleet is spread over its stations in the long run.
-part proofs/network
+part proofs/loads
+part proofs/smaller_fleet
 
 import ./convolution { Count, ExpectedTrucks, is_availability, weighed }
 import ./fraction { Fraction }
@@ -154,10 +155,14 @@ pub fn network(plan: Plan) -> List<convolution.Station> {
     }
   } by {
     loads_give_demands(stations, plan, work, scale)
-    loads_balance(stations, plan, visits, work, scale)
+    demands_balance(stations, plan, scale)
   }
 
   stations
+}
+
+spec fn is_work_per_bay(work: Ratio, visits: Ratio, station: Station, bays: Count) -> Bool {
+  work.value().times(fraction.whole(bays)).is_same(visits.value().times(station.minutes.value()))
 }
 
 fn work_per_bay(visits: Ratio, station: Station, bays: Count) -> Ratio {

@@ -17,6 +17,11 @@ pub proof fn times_keeps_same(a: Fraction, b: Fraction, factor: Fraction) {
   claim a.times(factor).is_same(b.times(factor))
 }
 
+pub proof fn over_undoes_times(product: Fraction, a: Fraction, factor: Fraction, scale: Fraction) {
+  require factor.above > 0, product.is_same(a.times(factor).times(scale))
+  claim product.over(factor).is_same(a.times(scale))
+}
+
 // A scaled sum stays scaled when a share of a scaled term is added to it.
 pub proof fn scales_a_term(
   sum: Fraction,
