@@ -105,7 +105,7 @@ minute for 2,000. So do more stations and longer numbers: 1,000 trucks at 20 sta
 seconds, and shares with 15 decimals take ten times as long as shares with two.
 
 Mixes share most of their work, and the search ends with the cheapest that meets the target. These are
-the times for the depot in [test/speed.sh](test/speed.sh), with its bays in step with its fleet. It has
+the times for the depot in [test/timed_depots.sh](test/timed_depots.sh), with its bays in step with its fleet. It has
 five stations, one of them unlimited, and its prices for trucks and three kinds of bay allow 19,763
 mixes.
 

@@ -1,11 +1,16 @@
 #!/bin/sh
 set -eu
-# Plans whose answers take thousands of mixes to find.
+# The depot is priced in time, and gets the right report, with 120, 300 and 500 trucks.
+. "$(dirname "$0")/depot.sh"
 
-# Reports on standard input within so many seconds. They're the processor's, so it doesn't matter
-# what else is running.
-report_within() {
-  (ulimit -t "$1"; exec "$PROGRAM") > out || { echo "no report within $1 seconds"; exit 1; }
+depot_120() { depot fleet=120 promise=110 inspection_bays=1 workshop_bays=4 "$@"; }
+depot_300() { depot fleet=300 promise=290 inspection_bays=2 workshop_bays=8 "$@"; }
+depot_500() { depot fleet=500 promise=480 inspection_bays=3 workshop_bays=12 "$@"; }
+
+# Standard input is the report from its budget on.
+expect_from_budget() {
+  sed -n '/^Budget/,$p' out > ending
+  diff - ending
 }
 
 # The checksums are those of the reports that come of solving each mix on its own.
@@ -13,29 +18,69 @@ expect_checksum() {
   [ "$(cksum < out)" = "$1" ] || { echo "this isn't the right report: $(cat out)"; exit 1; }
 }
 
-cat > plan300 <<END
-fleet 300
-promise 290 on road
-target 99%
-station road bays 290 time 45d
-station inspection bays 2 time 3.5h
-station workshop bays 8 time 2.3d
-station parts bays unlimited time 3.2d
-station wash bays 1 time 50min
-route road -> inspection 100%
-route inspection -> workshop 37%
-route inspection -> wash 63%
-route workshop -> parts 18%
-route workshop -> inspection 7%
-route workshop -> wash 75%
-route parts -> workshop 100%
-route wash -> road 100%
-price trucks 85000 up to 60
-price inspection 60000 up to 5
-price workshop 120000 up to 8 setup 30000
-price wash 45000 up to 5
+# The answer is among the cheapest few mixes.
+depot_120 target=99% > plan
+report_within 5
+diff - out <<END
+Promise: 110 on road, from a fleet of 120
+Chance of falling short: 3.8145%
+Availability: 96.1855%, which misses the target of 99%
+
+Station          Bays  Expected trucks  Bays busy
+road              110          115.386      99.9%
+inspection          1            0.581      36.8%
+workshop            4            3.285      65.4%
+parts       unlimited            0.655          -
+wash                1            0.093       8.5%
+Total                          120.000
+
+Bottleneck: workshop
+
+Mix                                            Cost  Falls short  Availability  Target
+1 bay at inspection                       60,000.00      3.2593%      96.7407%  missed
+1 spare truck                             85,000.00      2.5015%      97.4985%  missed
+1 spare truck + 1 bay at inspection      145,000.00      2.1335%      97.8665%  missed
+1 bay at workshop                        150,000.00      1.2327%      98.7673%  missed
+1 bay at inspection + 1 bay at workshop  210,000.00      0.8782%      99.1218%  met
+
+Recommended: 1 bay at inspection + 1 bay at workshop, for 210,000.00
 END
-cat > expected <<END
+
+# With a cent too little for that answer, the search still ends there, and doesn't show it.
+depot_120 target=99% budget=209999.99 > plan
+report_within 5
+expect_from_budget <<END
+Budget: 209,999.99
+
+Mix                                        Cost  Falls short  Availability  Target
+1 bay at inspection                   60,000.00      3.2593%      96.7407%  missed
+1 spare truck                         85,000.00      2.5015%      97.4985%  missed
+1 spare truck + 1 bay at inspection  145,000.00      2.1335%      97.8665%  missed
+1 bay at workshop                    150,000.00      1.2327%      98.7673%  missed
+1 bay at workshop + 1 bay at wash    195,000.00      1.2208%      98.7792%  missed
+
+No listed option or priced mix within the budget meets the target
+END
+
+# No mix meets this target, so the search goes through them all, with or without a budget.
+depot_120 target=100% > plan
+report_within 5
+[ "$(grep -c '%  m' out)" = 162 ]
+[ "$(tail -n 1 out)" = 'No listed option or priced mix meets the target' ]
+expect_checksum '1583051909 21081'
+
+depot_120 target=100% budget=0 > plan
+report_within 5
+expect_from_budget <<END
+Budget: 0.00
+
+No listed option or priced mix meets the target
+END
+
+# The larger fleets' answers take thousands of mixes to find, even if they're over the budget.
+depot_300 target=99% > plan
+report_within 5
+diff - out <<END
 Promise: 290 on road, from a fleet of 300
 Chance of falling short: 60.5449%
 Availability: 39.4551%, which misses the target of 99%
@@ -76,10 +121,10 @@ Mix                                                                Cost  Falls s
 
 Recommended: 10 spare trucks + 3 bays at workshop, for 1,240,000.00
 END
-report_within 5 < plan300
-diff expected out
 
-cat > expected <<END
+depot_300 target=99% budget=300000 > plan
+report_within 5
+expect_from_budget <<END
 Budget: 300,000.00
 
 Mix                                                            Cost  Falls short  Availability  Target
@@ -90,17 +135,16 @@ Mix                                                            Cost  Falls short
 
 No listed option or priced mix within the budget meets the target
 END
-{ cat plan300; echo 'budget 300000'; } | report_within 5
-sed -n '/^Budget/,$p' out | diff expected -
 
-sed -e 's/fleet 300/fleet 500/; s/290/480/' \
-  -e 's/inspection bays 2/inspection bays 3/; s/workshop bays 8/workshop bays 12/' plan300 > plan500
-report_within 10 < plan500
+depot_500 target=99% > plan
+report_within 10
 [ "$(grep -c '%  m' out)" = 25 ]
 [ "$(tail -n 1 out)" = 'Recommended: 10 spare trucks + 4 bays at workshop, for 1,360,000.00' ]
 expect_checksum '2808838510 3342'
 
-cat > expected <<END
+depot_500 target=99% budget=300000 > plan
+report_within 10
+expect_from_budget <<END
 Budget: 300,000.00
 
 Mix                                      Cost  Falls short  Availability  Target
@@ -110,20 +154,3 @@ Mix                                      Cost  Falls short  Availability  Target
 
 No listed option or priced mix within the budget meets the target
 END
-{ cat plan500; echo 'budget 300000'; } | report_within 10
-sed -n '/^Budget/,$p' out | diff expected -
-
-sed -e 's/fleet 300/fleet 120/; s/290/110/; s/target 99%/target 100%/' \
-  -e 's/inspection bays 2/inspection bays 1/; s/workshop bays 8/workshop bays 4/' plan300 > plan120
-report_within 5 < plan120
-[ "$(grep -c '%  m' out)" = 162 ]
-[ "$(tail -n 1 out)" = 'No listed option or priced mix meets the target' ]
-expect_checksum '1583051909 21081'
-
-cat > expected <<END
-Budget: 0.00
-
-No listed option or priced mix meets the target
-END
-{ cat plan120; echo 'budget 0'; } | report_within 5
-sed -n '/^Budget/,$p' out | diff expected -
