@@ -1,14 +1,24 @@
 # Spare Trucks and Repair Bays
 
-`spare-trucks` works out how a leased fleet circulates through road, workshop and wash. It prints the
-chance of having fewer trucks on the road than were promised, the bottleneck, and the cheapest listed
-expansion or priced mix that keeps the promise. It assumes memoryless service times, and weighs every
-distribution of the fleet by Buzen's convolution, in exact arithmetic.
+`spare-trucks` is a command for the planner of a leased fleet. You've promised your customers a number
+of working trucks, but at any moment some trucks are waiting for inspection, repair or cleaning. You
+describe the fleet and its stations in a short text file, the *plan*. The command tells you the chance
+of falling short of the promise, which station is the bottleneck, and the cheapest purchase of spare
+trucks or extra bays that meets your target.
+
+You can rely on it to calculate exactly, with no sampling, and to round only what it prints. The
+answers describe a model in which service times are *memoryless*: how long a truck has been in a bay
+says nothing about how much longer it will stay. The [last section](#what-is-proved-and-what-is-only-tested)
+says how far the program has been checked.
+
+## Running it
+With the Stet toolchain installed, run these in the project's folder. The first builds the command and
+checks its proofs and tests, which can take a couple of minutes. The second reports on the example plan.
 
     stet release -o out/spare-trucks
     out/spare-trucks examples/depot.plan
 
-That prints:
+The report is:
 
     Promise: 20 on road, from a fleet of 24
     Chance of falling short: 24.2450%
@@ -33,14 +43,18 @@ That prints:
 
     Recommended: 1 spare truck + 1 bay at workshop, for 205,000.00
 
-With no file, or `-`, it reads standard input. `--exact` adds the results as fractions. It exits with
-0 after any report, 1 if the plan is refused, 2 if the command line is wrong or the plan can't be
-read, and 3 if the report couldn't be written. A closed pipe ends it with 141, and running out of
-memory with 102.
+The *availability* is the share of the time in which the promise is kept. This fleet keeps it about
+76% of the time, and the cheapest listed way to reach 95% is one more truck and one more workshop bay.
+
+With no file, or `-`, the command reads standard input. `--exact` adds the results as fractions. It
+exits with 0 after any report, 1 if the plan is refused, 2 if the command line is wrong or the plan
+can't be read, and 3 if the report couldn't be written. A closed pipe ends it with 141, and running
+out of memory with 102.
 
 ## The plan
-Lines may come in any order, and `#` begins a comment. [examples/depot.plan](examples/depot.plan) is a
-whole plan.
+A *station* is any place where trucks spend time, including the road, and each of its *bays* serves one
+truck at a time. Lines may come in any order, and `#` begins a comment.
+[examples/depot.plan](examples/depot.plan) is a whole plan.
 
 | Line | Meaning |
 |-|-|
@@ -61,9 +75,10 @@ road has as many bays as trucks are promised, spares stand by without wearing, a
 the road. If it has `unlimited` bays, they're all driven.
 
 ## Mixes
-With prices, it finds the cheapest mix of trucks and bays within your limits, which may allow up to
-20,000 mixes. Listed options are never combined with each other or with a mix, and the recommendation
-is the cheapest of both kinds that meets the target. Replace the example's options with:
+If you give prices, the command puts purchases together for you. A *mix* is some number of each priced
+thing, from none up to its limit, and your limits may allow up to 20,000 mixes. Listed options are
+never combined with each other or with a mix, and the recommendation is the cheapest of both kinds
+that meets the target. Replace the example's `option` lines with:
 
     price trucks 85000 up to 10
     price workshop 120000 up to 3 setup 40000
@@ -128,61 +143,69 @@ in every amount: at 120 trucks, free wash bays or free trucks up to 500 take und
 - Listed options that add thousands of trucks, or many options for a large fleet. Each is solved on
   its own, and may be even if it's over the budget.
 
-## What's proved, and what's tested
-The proofs begin at the plan as it was read, and hold for every run that finishes without a panic.
-They cover the results and the advice, but not how those are put together into a report. They rely on
-the claims of the standard library and its big integers. A mix's availability means the one that it
-would have as a listed option, supposing that solving it that way would finish too.
+## What is proved, and what is only tested
+Once your plan has been read, you can rely on the figures that are worked out from it and on the
+choice of what to buy, because those are proved. Reading the plan, and putting the results into the
+report's lines and tables, are only tested. Nothing checks that your fleet behaves like the model.
 
-Proved of the numbers:
-- The check on the routing's totals fails exactly when the shares leaving some station don't total one.
-- What's solved has the plan's bays, times and shares. That rests on the two checks further down.
-- The chance of falling short, the expected trucks and how busy the bays are count every distribution
-  of the fleet, each at the weight that Gordon and Newell's formula gives it.
-- The expected numbers of trucks at all stations add up to exactly the fleet. So do their printed
-  digits, and each is less than 0.001 from its exact value.
-- Rounding never makes a chance of falling short look smaller, or an availability larger, and changes
-  them by less than 0.0001%.
-- A station counts as the bottleneck exactly when it's off the road, has limited bays, and no other
-  such station's bays are busier.
+### What is proved
+*Proved* means that Stet's prover has checked a statement for every possible plan, and not just for
+examples. The proofs cover runs that finish normally, and take the claims of Stet's standard library
+on trust, including its arithmetic on large numbers.
 
-Proved of the advice, where a mix is any that your limits allow:
-- Each option and mix is judged with just the trucks and bays that it adds.
-- Sharing work among the mixes changes no availability, whatever order they come in.
-- `meets` or `misses`, and `met` or `missed`, go by the exact availability, as the advice does. An
-  availability that equals the target meets it.
-- The advice is to buy nothing exactly when the fleet already meets the target.
-- What's recommended meets the target, and no cheaper listed option or mix does. None of the same cost
-  has more availability. In a tie, a listed option beats a mix, and an earlier option beats a later.
-- No option or mix that's shown or recommended costs more than the budget. Every listed option that
-  costs no more is kept.
-- The advice is that nothing meets the target only if no listed option or mix does, at any cost.
-- The advice is that nothing within the budget meets it only if that's so, and something dearer does.
-- A mix that's shown is within the limits, buys something, costs exactly what the prices add up to,
-  and has the availability that it would have as a listed option.
-- The search finds the best mix within any budget: the cheapest that meets the target or, if none
-  does, the cheapest with the most availability. None of the same cost has more. Unless that mix is
-  recommended, it's only tested that the table of mixes ends with it.
+**The figures.** The chance of falling short, the expected trucks and how busy the bays are count every
+way in which the fleet can be spread over the stations. Each way counts in proportion to its
+likelihood by the standard formula for such networks of queues, which is Gordon and Newell's, with
+your plan's bays, times and shares. The check on those shares fails exactly when the ones leaving some
+station don't total one. A station counts as the bottleneck exactly when it's off the road, has
+limited bays, and no other such station's bays are busier.
 
-Checked on every run, which panics if one fails:
-- As many trucks reach each station as leave it, at the rates of visits that were worked out from the
-  routing. The check is proved right, and working out the rates is only tested.
-- Reducing a fraction, or the stations' loads, leaves no remainder. The library's `gcd` isn't proved.
+**The rounding.** The expected numbers of trucks add up to exactly the fleet. So do their printed
+digits, and each is less than 0.001 from its exact value. Rounding never makes a chance of falling
+short look smaller or an availability larger, and changes them by less than 0.0001%. Whether something
+meets the target goes by its exact availability, and one that equals the target meets it.
 
-Only tested:
-- Reading the plan, including its budget, and refusing it for anything but its totals, such as a count
-  with a sign, trucks that are stranded, too many mixes or too dear a one.
-- Which mixes get a row before the best, and which mix wins a tie in both cost and availability.
-- That Gordon and Newell's weights give the long-run chances. That's their theorem.
-- Putting each result in its place in the report, and naming the bottleneck.
-- Putting the advice into words: what the last line names, and whether it says `within the budget`.
-- That a plan without a budget gets the report that it did before there were budgets.
-- The printed target, budget, costs, totals and busy bays, the fractions of `--exact`, and the exit codes.
-- That a run finishes, how long it takes, and that it doesn't panic.
+**The recommendation.** You're advised to buy nothing exactly when the fleet already meets the target.
+Anything that's recommended meets it, and no cheaper listed option or mix within your limits does.
+None of the same cost has more availability. If there's still a tie, a listed option beats a mix, and
+an earlier option beats a later one. The advice is that nothing meets the target only if no listed
+option or mix does, at any cost.
 
-The tests solve small random plans independently, as a Markov chain in exact arithmetic, and compare
-every line of the report with that. Their targets are at an availability, or a hair to either side.
-For plans with prices, they solve and rank every mix, and with a budget, they strike out the dearer
-rows. For fleets that are too large for the chain, they compare the table of mixes with solving each
-on its own. [test/drawn_depots.sh](test/drawn_depots.sh) gives each of eight random depots of up to 500
-trucks ten seconds.
+**The options and mixes.** Each is judged with just the trucks and bays that it adds. A mix that's
+shown is within your limits, buys something, and costs exactly what your prices add up to. The search
+finds the best mix that you can pay for, as described under Mixes. Although mixes share their work,
+each gets the availability that it would have as a listed option. What's proved of an option or a mix
+that wasn't solved on its own supposes that solving it that way would finish too.
+
+**The budget.** Nothing that's shown or recommended costs more than the budget, and every listed option
+that costs no more is kept. The advice is that nothing within the budget meets the target only if
+that's so, and something dearer does.
+
+### What is checked on every run
+Two steps aren't proved, so the program checks their results, and stops with an error and no report if
+one is wrong. The first works out how often each station is visited, and its check is that as many
+trucks reach each station as leave it. The second finds a common divisor to shorten large numbers, and
+its check is that dividing leaves no remainder. The proofs about the figures rest on these checks.
+
+### What is only tested
+Reading the plan is only tested, and so is refusing it for anything but the totals of its shares. So
+is writing the report: putting each result in its place, naming the bottleneck, wording the last line,
+and printing the target, budget, costs, totals, busy bays and exact fractions. In the table of mixes,
+it's only tested which mixes get a row before the best, which one wins a tie in both cost and
+availability, and that the best comes last. It's also only tested that a run finishes without an
+internal error, how long it takes, and its exit code.
+
+That Gordon and Newell's formula gives the long-run chances is their theorem, which isn't proved here.
+The tests solve small random plans without it, by following single trucks from station to station in
+exact arithmetic, and compare every line of the report. They put the target at an availability or a
+hair to either side, and with prices they solve and rank every mix. For larger fleets, they compare
+the table of mixes with solving each mix on its own. The scripts in [test/](test) time the priced depot
+under Time with up to 500 trucks, and eight random ones like it.
+
+## For a programmer
+[NOTES.md](NOTES.md) has the rules to keep. src/main.stet reads a plan with plan_file.stet and prints
+what report.stet writes. The figures come from circulation.stet, which uses Buzen's convolution in
+convolution.stet, and the recommendation comes from advice.stet, which finds mixes with search.stet.
+Claims stand at the top of their functions, and the lemmas that prove them are in src/proofs. Each
+module's tests are beside it, and src/end_to_end tests whole reports. To check a change, run
+`stet prove --thorough` and then `stet test --thorough --scripts`.
