@@ -134,6 +134,7 @@ fn availabilities(
   all = cache.weigh(stations, smallest_fleet, largest_fleet, :all)
   var shares = List<Ratio>()
   for at in 0..all.size {
+    // Each share so far is that of its own fleet.
     invariant every done, share in shares {
       is_availability(share, stations, smallest_fleet + done, promise)
     }

@@ -36,9 +36,9 @@ proof fn rows_match_all(listed: [Purchase], priced: [Purchase], plan: Plan) {
     }
   } by {
     if plan.options.has(rival) {
-      prove listed.map(row => row.option).has(rival)
       prove is_matched(rival, listed, plan)
     } else {
+      // The last row is the best mix, which meets the target if any does.
       prove is_matched(rival, priced, plan)
     }
   }

@@ -167,7 +167,6 @@ proof fn any_order(road: Station, a: [Station], b: [Station], n: Int, tally: Tal
 
       same_last([road] + a_rest, [road] + b_rest, last, n, tally)
       moves_last([road] + a[..at], last, a[at + 1..], n, tally)
-      prove [road] + b == [road] + b_rest + [last]
     }
   }
 }
